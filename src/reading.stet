@@ -1,0 +1,72 @@
+// Reads what the teacher supplies: the size of the grid, and the list of patches.
+import unicode
+import ./quilt { Fabric, Grid, Length, Patch, Puzzle }
+
+pub type Mistake =
+  | not_four_fabrics(line: Int, found: Int)
+  | too_few_patches(needed: Int, found: Int)
+
+pub fn Mistake.message(self) -> Text {
+  match self {
+    :not_four_fabrics(line, found) =>
+      "line {line}: a patch needs 4 fabrics (top, right, bottom, left), but this has {found}"
+    :too_few_patches(needed, found) =>
+      "the grid needs {needed.with_noun("patch", "patches")}, but the list has {found}"
+  }
+}
+
+// Reads a size such as 4x3, which is 4 columns and 3 rows.
+pub fn parse_grid(text: Str) -> Grid? {
+  (columns, rows) = text.cut('x')
+  Grid { columns: try parse_length(columns), rows: try parse_length(try rows) }
+}
+
+fn parse_length(digits: Str) -> Length? { Length.of(try digits.parse_digits(10)) }
+
+// Reads a patch from each line. A # starts a comment.
+pub fn parse_puzzle(text: Str, grid: Grid) -> Puzzle {
+  var patches = List<Patch>(), shelf = Shelf {}
+  for index, line in text.trim_prefix("\u{feff}").lines() {
+    names = fabric_names(line.cut('#').0)
+    if names.is_empty() { continue }
+    [top, right, bottom, left] = names else fail Mistake.not_four_fabrics(index + 1, names.size)
+    patches.push(Patch {
+      top: shelf.fabric(top),
+      right: shelf.fabric(right),
+      bottom: shelf.fabric(bottom),
+      left: shelf.fabric(left),
+    })
+  }
+
+  if patches.size < grid.squares() { fail Mistake.too_few_patches(grid.squares(), patches.size) }
+  Puzzle { grid, patches, fabrics: shelf.names }
+}
+
+// Names are separated by commas if the line has any, which lets a name have several words.
+fn fabric_names(line: Str) -> List<Text> {
+  if not line.has(',') { return words(line) }
+  line.split(',').map(name => words(name).join(" ")).filter(name => not name.is_empty())
+}
+
+// Text that's pasted from a document can have spaces outside ASCII, which mustn't make two fabrics
+// of one.
+fn words(text: Str) -> List<Text> {
+  var spaced = ""
+  for char in text.chars {
+    spaced.push_char(if char.is_space() { ' ' } else { char })
+  }
+
+  spaced.words().map(word => "{word}")
+}
+
+// The fabrics that have been named so far, each spelled as it was the first time.
+type Shelf { names: List<Text> = [], by_key: Map<Text, Fabric> = Map() }
+
+fn Shelf.fabric(edit self, name: Str) -> Fabric {
+  key = unicode.name_key(name)
+  if @by_key.get(key) is some(known) { return known }
+  fabric = @names.size
+  @by_key[key] = fabric
+  @names.push(name)
+  fabric
+}
