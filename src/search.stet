@@ -1,0 +1,86 @@
+// The backtracking search. It fills the squares in reading order, and for each it tries the unused
+// patches in the order that they were listed, each through its turns.
+import ./quilt { Choice, Puzzle }
+
+// What became of a square's options, which are the unused patches in each turn that looks
+// different. Those that clash are eliminated, and those that fit are tried in order.
+pub data Options { fit: Int = 0, clash_above: Int = 0, clash_left: Int = 0, clash_both: Int = 0 }
+
+pub fn Options.eliminated(self) -> Int { @clash_above + @clash_left + @clash_both }
+
+// A retreat takes back the patch that was placed last.
+pub type Move = place(Choice) | retreat
+
+// `square` is the first empty square before the move, and `options` are that square's. So for a
+// retreat, they say where the search was stuck and why.
+pub data Step { move: Move, square: Size, options: Options }
+
+pub type Outcome = finished | impossible | limit_reached
+
+// `layout` is what was on the quilt when the search stopped.
+pub data Search { outcome: Outcome, steps: List<Step>, layout: List<Choice> }
+
+pub fn solve(puzzle: Puzzle, limit: Size) -> Search {
+  var layout = List<Choice>(), steps = List<Step>()
+  var is_used = List.filled(puzzle.patches.size, false)
+  var first_untried = 0  // The next square's options that rank below this have been dealt with.
+  while layout.size < puzzle.grid.squares() {
+    next = next_fit(puzzle, layout, is_used, first_untried)
+
+    // Seeing that nothing is left to try takes no step, so this comes before the limit.
+    if next is none and layout.is_empty() { return Search { outcome: :impossible, steps, layout } }
+    if steps.size == limit { return Search { outcome: :limit_reached, steps, layout } }
+
+    square = layout.size
+    options = count_options(puzzle, layout, is_used)
+    if next is some(choice) {
+      steps.push(Step { move: :place(choice), square, options })
+      layout.push(choice)
+      is_used[choice.patch] = true
+      first_untried = 0
+    } else {
+      steps.push(Step { move: :retreat, square, options })
+      undone = layout.remove(square - 1)
+      is_used[undone.patch] = false
+      first_untried = rank(undone) + 1
+    }
+  }
+
+  Search { outcome: :finished, steps, layout }
+}
+
+// A choice's position in the order that they're tried.
+fn rank(choice: Choice) -> Int { 4 * choice.patch + choice.turn }
+
+// Returns the first option that fits the next square, of those that rank `from` or later.
+fn next_fit(puzzle: Puzzle, layout: [Choice], is_used: [Bool], from: Int) -> Choice? {
+  neighbors = puzzle.next_neighbors(layout)
+  for position in from..4 * puzzle.patches.size {
+    choice = Choice { patch: position / 4, turn: position % 4 }
+    if is_used[choice.patch] or choice.turn >= puzzle.patches[choice.patch].turn_count() {
+      continue
+    }
+
+    if neighbors.fit(puzzle.face(choice)) is :fits { return choice }
+  }
+
+  none
+}
+
+fn count_options(puzzle: Puzzle, layout: [Choice], is_used: [Bool]) -> Options {
+  neighbors = puzzle.next_neighbors(layout)
+  var options = Options {}
+  for index, patch in puzzle.patches {
+    if is_used[index] { continue }
+    for turn in 0..patch.turn_count() {
+      match neighbors.fit(patch.turned(turn)) {
+        :fits => options.fit += 1
+        :clashes_above => options.clash_above += 1
+        :clashes_left => options.clash_left += 1
+        :clashes_both => options.clash_both += 1
+      }
+    }
+  }
+
+  options
+}
