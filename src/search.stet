@@ -1,5 +1,8 @@
 // The backtracking search. It fills the squares in reading order, and for each it tries the unused
 // patches in the order that they were listed, each through its turns.
+part proofs/search
+
+import ./legal { is_finished, is_legal, may_place }
 import ./quilt { Choice, Puzzle }
 
 // What became of a square's options, which are the unused patches in each turn that looks
@@ -20,25 +23,53 @@ pub type Outcome = finished | impossible | limit_reached
 // `layout` is what was on the quilt when the search stopped.
 pub data Search { outcome: Outcome, steps: List<Step>, layout: List<Choice> }
 
+// The quilt that someone would have if they followed the steps.
+pub spec fn replayed(steps: [Step]) -> [Choice] {
+  last = steps.last() else return []
+  before = replayed(steps[..steps.size - 1])
+  if last.move is :place(choice) { before + [choice] } else { before[..max(before.size - 1, 0)] }
+}
+
 pub fn solve(puzzle: Puzzle, limit: Size) -> Search {
+  claim result.layout == replayed(result.steps)
+  claim is_legal(puzzle, result.layout)
+  claim (result.outcome is :finished) == is_finished(puzzle, result.layout)
+  claim if result.outcome is :impossible {
+    every layout: List<Choice> { not is_finished(puzzle, layout) }
+  }
+
+  claim result.steps.size <= limit
+  claim if result.outcome is :limit_reached { result.steps.size == limit }
+
   var layout = List<Choice>(), steps = List<Step>()
   var is_used = List.filled(puzzle.patches.size, false)
   var first_untried = 0  // The next square's options that rank below this have been dealt with.
   while layout.size < puzzle.grid.squares() {
+    invariant steps.size <= limit and layout == replayed(steps)
+    invariant layout.size <= puzzle.grid.squares() and is_legal(puzzle, layout)
+    invariant marks_used(puzzle, layout, is_used) and first_untried >= 0
+    invariant has_missed_nothing(puzzle, layout, first_untried)
+
     next = next_fit(puzzle, layout, is_used, first_untried)
 
     // Seeing that nothing is left to try takes no step, so this comes before the limit.
-    if next is none and layout.is_empty() { return Search { outcome: :impossible, steps, layout } }
+    if next is none and layout.is_empty() {
+      proof nothing_is_left(puzzle, layout, first_untried)
+      return Search { outcome: :impossible, steps, layout }
+    }
+
     if steps.size == limit { return Search { outcome: :limit_reached, steps, layout } }
 
     square = layout.size
     options = count_options(puzzle, layout, is_used)
     if next is some(choice) {
+      proof placing_is_safe(puzzle, layout, first_untried, choice)
       steps.push(Step { move: :place(choice), square, options })
       layout.push(choice)
       is_used[choice.patch] = true
       first_untried = 0
     } else {
+      proof retreating_is_safe(puzzle, layout, first_untried)
       steps.push(Step { move: :retreat, square, options })
       undone = layout.remove(square - 1)
       is_used[undone.patch] = false
@@ -54,8 +85,17 @@ fn rank(choice: Choice) -> Int { 4 * choice.patch + choice.turn }
 
 // Returns the first option that fits the next square, of those that rank `from` or later.
 fn next_fit(puzzle: Puzzle, layout: [Choice], is_used: [Bool], from: Int) -> Choice? {
+  proved require from >= 0 and marks_used(puzzle, layout, is_used)
+  claim match result {
+    some(choice) =>
+      is_option(puzzle, layout, choice) and none_fit(puzzle, layout, from, rank(choice))
+    none => none_fit(puzzle, layout, from, 4 * puzzle.patches.size)
+  }
+
   neighbors = puzzle.next_neighbors(layout)
   for position in from..4 * puzzle.patches.size {
+    invariant none_fit(puzzle, layout, from, position)
+
     choice = Choice { patch: position / 4, turn: position % 4 }
     if is_used[choice.patch] or choice.turn >= puzzle.patches[choice.patch].turn_count() {
       continue
