@@ -1,0 +1,171 @@
+// Decides which steps to show one by one, and which dead ends to condense into a summary.
+//
+// A dead end is a placement that was taken back, with all the steps in between. A run is the dead
+// ends that were tried one after another on the same square. Each run starts as one summary.
+// Opening a run shows its first placement and that placement's retreat, and leaves up to two
+// smaller runs: the one inside that dead end, and the one after it.
+import ./search { Step }
+
+// Time is counted in beats. A summary mustn't take longer than a placement and its retreat, or
+// condensing could lengthen the animation.
+pub table Kind | beats: Int {
+  placement    | 1
+  retreat      | 2
+  summary      | 3
+}
+
+// A scene accounts for the steps in from..to.
+pub data Scene { kind: Kind, from: Size, to: Size }
+
+pub fn Scene.shown(self) -> Int {
+  if @kind is :summary { 0 } else { 1 }
+}
+
+pub fn Scene.summarized(self) -> Int {
+  if @kind is :summary { @to - @from } else { 0 }
+}
+
+pub fn total_beats(scenes: [Scene]) -> Int { scenes.sum(scene => scene.kind.beats) }
+
+// Shows as much as fits in `beats`. The placements that were never taken back are always shown, so
+// the result is longer if there's no room even for those and the summaries between them.
+pub fn plan(steps: [Step], beats: Int) -> List<Scene> {
+  claim result.sum(scene => scene.shown()) + result.sum(scene => scene.summarized()) == steps.size
+  claim covers(result, steps.size)
+
+  var outline = Outline { steps, runs: find_runs(steps), is_open: List.filled(steps.size, false) }
+  var spare = beats - total_beats(outline.scenes())
+
+  // Students need to watch one retreat happen before a summary of many means anything.
+  spare -= outline.open_first_dead_end(spare)
+
+  // Most of the time goes to showing short dead ends whole. The rest splits up the longest, so that
+  // the tree shows where the work went.
+  spare -= outline.open_in_order(spare * 2 / 3, size => size)
+  spare -= outline.open_in_order(spare, size => -size)
+  outline.scenes()
+}
+
+// Each of the first `step_count` steps is in exactly one scene, and they're in order.
+pub spec fn covers(scenes: [Scene], step_count: Int) -> Bool {
+  last = scenes.last() else return step_count == 0
+  scenes[0].from == 0
+    and last.to == step_count
+    and (every i in 1..scenes.size { scenes[i].from == scenes[i - 1].to })
+    and every scene in scenes {
+      scene.from < scene.to and (scene.kind is :summary or scene.to == scene.from + 1)
+    }
+}
+
+// The run that starts at some step. `retreat` is the step that ends its first dead end, and `end`
+// is just after its last.
+data Run { retreat: Size, end: Size }
+
+spec fn are_in_bounds(runs: [Run?], step_count: Int) -> Bool {
+  runs.size == step_count and every start, entry in runs {
+    if entry is some(run) { start < run.end <= step_count }
+  }
+}
+
+// Returns the run that starts at each step, for the placements that were taken back.
+fn find_runs(steps: [Step]) -> List<Run?> {
+  claim are_in_bounds(result, steps.size)
+
+  var runs = List<Run?>.filled(steps.size, none)
+  var retreats = List<Size>()
+  for at, step in reverse steps {
+    invariant are_in_bounds(runs, steps.size)
+    invariant every retreat in retreats { at <= retreat < steps.size }
+
+    if step.move is :retreat {
+      retreats.push(at)
+    } else if retreats.pop() is some(retreat) {
+      next = retreat + 1
+      end = if next < runs.size and runs[next] is some(rest) { rest.end } else { next }
+      runs[at] = Run { retreat, end }
+    }
+  }
+
+  runs
+}
+
+type Outline { steps: [Step], runs: List<Run?>, is_open: List<Bool> }
+  claim are_in_bounds(@runs, @steps.size)
+
+fn Outline.scenes(self) -> List<Scene> {
+  claim result.sum(scene => scene.shown()) + result.sum(scene => scene.summarized()) == @steps.size
+  claim covers(result, @steps.size)
+
+  var scenes = List<Scene>(), from = 0
+  while from < @steps.size {
+    invariant 0 <= from <= @steps.size and covers(scenes, from)
+    invariant scenes.sum(scene => scene.shown()) + scenes.sum(scene => scene.summarized()) == from
+
+    scene = if not @is_open[from] and @runs[from] is some(run) {
+      Scene { kind: :summary, from, to: run.end }
+    } else {
+      Scene {
+        kind: if @steps[from].move is :retreat { :retreat } else { :placement },
+        from,
+        to: from + 1,
+      }
+    }
+
+    scenes.push(scene)
+    from = scene.to
+  }
+
+  scenes
+}
+
+fn Outline.run(self, start: Size) -> Run { @runs[start] else panic("a run starts there") }
+
+// Where the runs start that opening this one would leave.
+fn Outline.leftovers(self, start: Size) -> List<Size> {
+  run = @run(start)
+  var starts = List<Size>()
+  if start + 1 < run.retreat { starts.push(start + 1) }
+  if run.retreat + 1 < run.end { starts.push(run.retreat + 1) }
+  starts
+}
+
+// The beats that opening a run would add.
+fn Outline.cost(self, start: Size) -> Int {
+  Kind.placement.beats + Kind.retreat.beats + Kind.summary.beats * (@leftovers(start).size - 1)
+}
+
+// Opens the way down to the first retreat, as far as `allowance` goes. Returns the beats spent.
+fn Outline.open_first_dead_end(edit self, allowance: Int) -> Int {
+  var start = @runs.find_where(run => run is not none) else return 0
+  var spent = 0
+  while @runs[start] is not none and spent + @cost(start) <= allowance {
+    spent += @cost(start)
+    @is_open[start] = true
+    start += 1
+  }
+
+  spent
+}
+
+// Opens runs while `allowance` lasts, taking first the one whose size has the lowest `priority`.
+// Returns the beats spent.
+fn Outline.open_in_order(edit self, allowance: Int, priority: fn(Int) -> Int) -> Int {
+  var queue = Heap<(Int, Size)>(), spent = 0
+  for scene in @scenes() {
+    if scene.kind is :summary {
+      queue.push((priority(scene.summarized()), scene.from), (a, b) => a < b)
+    }
+  }
+
+  while queue.pop((a, b) => a < b) is some((_, start)) {
+    cost = @cost(start)
+    if cost > 0 and spent + cost > allowance { continue }
+    spent += cost
+    @is_open[start] = true
+    for next in @leftovers(start) {
+      queue.push((priority(@run(next).end - next), next), (a, b) => a < b)
+    }
+  }
+
+  spent
+}
