@@ -18,6 +18,13 @@ pub type Move = place(Choice) | retreat
 // retreat, they say where the search was stuck and why.
 pub data Step { move: Move, square: Size, options: Options }
 
+pub fn Step.apply(self, edit layout: List<Choice>) {
+  match @move {
+    :place(choice) => layout.push(choice)
+    :retreat => _ = layout.pop() else panic("a retreat has a patch to take back")
+  }
+}
+
 pub type Outcome = finished | impossible | limit_reached
 
 // `layout` is what was on the quilt when the search stopped.
