@@ -1,0 +1,129 @@
+// Turns a search into timed shots, each with all the facts that its picture and caption need.
+import ./condense { Scene }
+import ./digest { Digest }
+import ./quilt { Choice, Neighbors, Puzzle }
+import ./search { Options, Outcome, Search }
+
+const opening_beats = 2
+const ending_beats = 3
+
+pub type Event =
+  | opening
+  | placement(Choice, Options)
+  | retreat(Choice, Options)  // The choice is the one that's taken back.
+  | summary(Digest)
+  | ending(Outcome)
+
+pub data Span { start: Duration, end: Duration }
+
+// The part of the span between two percentages of it.
+pub fn Span.part(self, from: Int, to: Int) -> Span {
+  Span {
+    start: @start + share(@end - @start, from, 100),
+    end: @start + share(@end - @start, to, 100),
+  }
+}
+
+fn share(whole: Duration, parts: Int, out_of: Int) -> Duration {
+  micros =
+    whole.micros().mul_div(parts, out_of, :half_even) else panic("a share is at most the whole")
+  micros * 1us
+}
+
+pub data Tally { shown: Int = 0, summarized: Int = 0 }
+
+pub data Shot {
+  span: Span,
+  event: Event,
+  square: Size,          // the first empty square as the shot begins
+  neighbors: Neighbors,  // that square's
+  failed: List<Choice>,  // that square's options which have already led to dead ends
+  tally: Tally,          // the steps up to the end of this shot
+}
+
+pub data Storyboard {
+  shots: List<Shot>,
+  tally: Tally,
+  running_time: Duration,
+  beat: Duration,  // how long a placement takes
+}
+
+// `pace` is the least time that a placement should get. The shots always fill `running_time`, so
+// they're slower if the whole search fits, and faster if its surviving path doesn't.
+pub fn make(puzzle: Puzzle, search: Search, running_time: Duration, pace: Duration) -> Storyboard {
+  require pace > 0s
+  claim result.tally.shown + result.tally.summarized == search.steps.size
+
+  scenes = condense.plan(search.steps, running_time / pace - opening_beats - ending_beats)
+  total_beats = opening_beats + condense.total_beats(scenes) + ending_beats
+  var reel = Reel { running_time, total_beats }
+  reel.shoot(puzzle, :opening, opening_beats)
+  for at, scene in scenes {
+    invariant reel.tally.shown == scenes[..at].sum(done => done.shown())
+    invariant reel.tally.summarized == scenes[..at].sum(done => done.summarized())
+
+    reel.play(puzzle, search, scene)
+  }
+
+  reel.shoot(puzzle, :ending(search.outcome), ending_beats)
+  Storyboard {
+    shots: reel.shots,
+    tally: reel.tally,
+    running_time,
+    beat: running_time / total_beats,
+  }
+}
+
+// The shots so far, and the state of the search after them.
+type Reel {
+  running_time: Duration,
+  total_beats: Int,
+  beats: Int = 0,
+  shots: List<Shot> = [],
+  tally: Tally = Tally {},
+  layout: List<Choice> = [],
+  failed: List<List<Choice>> = [[]],  // for each filled square, and the first empty one
+}
+
+fn Reel.play(edit self, puzzle: Puzzle, search: Search, scene: Scene) {
+  claim if succeeds { @tally.shown == old @tally.shown + scene.shown() }
+  claim if succeeds {
+    @tally.summarized == old @tally.summarized + scene.summarized()
+  }
+
+  @tally.shown += scene.shown()
+  @tally.summarized += scene.summarized()
+  square = @layout.size
+  step = search.steps[scene.from]
+  if scene.kind is :summary {
+    found = digest.digest(puzzle, edit @layout, search.steps[scene.from..scene.to])
+    @shoot(puzzle, :summary(found), scene.kind.beats)
+    @failed[square].extend(found.branches)
+    return
+  }
+
+  if step.move is :place(choice) {
+    @shoot(puzzle, :placement(choice, step.options), scene.kind.beats)
+    @failed.push([])
+  } else {
+    undone = @layout[square - 1]
+    @shoot(puzzle, :retreat(undone, step.options), scene.kind.beats)
+    @failed.truncate(square)
+    @failed[square - 1].push(undone)
+  }
+
+  step.apply(edit @layout)
+}
+
+fn Reel.shoot(edit self, puzzle: Puzzle, take event: Event, beats: Int) {
+  start = share(@running_time, @beats, @total_beats)
+  @beats += beats
+  @shots.push(Shot {
+    span: Span { start, end: share(@running_time, @beats, @total_beats) },
+    event,
+    square: @layout.size,
+    neighbors: puzzle.next_neighbors(@layout),
+    failed: @failed[@layout.size],
+    tally: @tally,
+  })
+}
