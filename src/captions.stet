@@ -1,0 +1,141 @@
+// The words that students read. Squares are numbered from 1, and patches are lettered from A.
+import ./digest { Digest }
+import ./quilt { Choice, Fabric, Neighbors, Puzzle }
+import ./search { Options, Outcome }
+import ./storyboard { Shot, Tally }
+
+pub data Caption { headline: Text, detail: Text }
+
+pub fn caption(puzzle: Puzzle, shot: Shot) -> Caption {
+  match shot.event {
+    :opening => Caption {
+      headline: "Fill the grid so that no matching fabrics touch.",
+      detail: "Place the first option that fits. When none is left, take back the last patch and try its next option.",
+    }
+    :placement(choice, options) => placement(shot, choice, options)
+    :retreat(undone, options) => retreat(puzzle, shot, undone, options)
+    :summary(found) => summary(puzzle, shot.square, found)
+    :ending(outcome) => ending(outcome, shot.tally.shown + shot.tally.summarized)
+  }
+}
+
+fn placement(shot: Shot, choice: Choice, options: Options) -> Caption {
+  eliminated = options.eliminated()
+  var detail = if eliminated == 0 {
+    "No option clashes here"
+  } else {
+    "Clashes rule out {eliminated} of {eliminated + options.fit} options"
+  }
+
+  detail += if options.fit == 1 {
+    ", and this is the only one that fits."
+  } else {
+    ". This is try {shot.failed.size + 1} of the {options.fit} that fit."
+  }
+
+  Caption { headline: "Place {choice_name(choice)} on square {shot.square + 1}.", detail }
+}
+
+fn retreat(puzzle: Puzzle, shot: Shot, undone: Choice, options: Options) -> Caption {
+  take_back = "so take back {patch_name(undone.patch)}"
+  square = shot.square + 1
+  if options.fit == 0 {
+    return Caption {
+      headline: "Nothing fits square {square}, {take_back}.",
+      detail: "Every option clashes: {clashes(puzzle, shot.neighbors, options)}.",
+    }
+  }
+
+  var detail = if options.fit == 1 {
+    "The only option that fit led to a dead end."
+  } else {
+    "All {options.fit} options that fit led to dead ends."
+  }
+
+  if options.eliminated() > 0 {
+    detail += " Clashes: {clashes(puzzle, shot.neighbors, options)}."
+  }
+
+  Caption { headline: "Square {square} has nothing left to try, {take_back}.", detail }
+}
+
+fn clashes(puzzle: Puzzle, neighbors: Neighbors, options: Options) -> Text {
+  var parts = List<Text>()
+  if options.clash_above > 0 {
+    parts.push("{options.clash_above} with the {blocker(puzzle, neighbors.above)} above")
+  }
+
+  if options.clash_left > 0 {
+    parts.push("{options.clash_left} with the {blocker(puzzle, neighbors.left)} on the left")
+  }
+
+  if options.clash_both > 0 {
+    // Both fabrics have to be named, here or just before.
+    both = if parts.size == 2 { "both" } else { "both {surroundings(puzzle, neighbors)}" }
+    parts.push("{options.clash_both} with {both}")
+  }
+
+  parts.join(", ")
+}
+
+fn blocker(puzzle: Puzzle, fabric: Fabric?) -> Text {
+  puzzle.fabrics[fabric else panic("a clash has a neighbor")]
+}
+
+fn surroundings(puzzle: Puzzle, neighbors: Neighbors) -> Text {
+  var parts = List<Text>()
+  if neighbors.above is some(fabric) { parts.push("{puzzle.fabrics[fabric]} above") }
+  if neighbors.left is some(fabric) { parts.push("{puzzle.fabrics[fabric]} on the left") }
+  parts.join(" and ")
+}
+
+fn summary(puzzle: Puzzle, square: Size, found: Digest) -> Caption {
+  branches = if found.branches.size == 1 {
+    "{choice_name(found.branches[0])} on square {square + 1} is a dead end"
+  } else {
+    "{found.branches.size} options for square {square + 1} are all dead ends"
+  }
+
+  snag = found.commonest
+  which = if snag.times == found.nothing_fit { "" } else { "most often " }
+  var detail = "Nothing fit {found.nothing_fit.with_noun("time", "times")}, {which}at square {snag.square + 1} with {surroundings(puzzle, snag.neighbors)}."
+  if found.all_failed > 0 {
+    detail += " {found.all_failed.with_noun("more retreat", "more retreats")} had nothing left to try."
+  }
+
+  Caption { headline: "Fast forward {step_count(found.steps)}: {branches}.", detail }
+}
+
+pub fn ending(outcome: Outcome, steps: Int) -> Caption {
+  match outcome {
+    :finished => Caption {
+      headline: "Finished in {step_count(steps)}.",
+      detail: "Every square is filled, and no matching fabrics touch.",
+    }
+    :impossible => Caption {
+      headline: "No layout exists.",
+      detail: "Every option for square 1 led to a dead end, which took {step_count(steps)} to show.",
+    }
+    :limit_reached => Caption {
+      headline: "Undecided: stopped at the limit of {step_count(steps)}.",
+      detail: "The search wasn't over, so a layout may or may not exist. A higher limit could settle it.",
+    }
+  }
+}
+
+pub fn account(tally: Tally) -> Text {
+  "{tally.shown.with_commas()} shown + {tally.summarized.with_commas()} summarized = {step_count(tally.shown + tally.summarized)}"
+}
+
+fn step_count(steps: Int) -> Text { steps.with_noun("step", "steps") }
+
+// Patches are lettered like a spreadsheet's columns: A to Z, and then AA.
+pub fn patch_name(patch: Size) -> Text {
+  letter = "{Char(u8(Int('A') + patch % 26))}"
+  if patch < 26 { letter } else { patch_name(patch / 26 - 1) + letter }
+}
+
+pub fn choice_name(choice: Choice) -> Text {
+  name = patch_name(choice.patch)
+  if choice.turn == 0 { name } else { "{name} turned {90 * choice.turn}°" }
+}
