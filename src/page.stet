@@ -1,0 +1,76 @@
+// Puts the whole picture together.
+import markup
+import ./captions
+import ./motion
+import ./quilt { Puzzle }
+import ./storyboard { Event, Shot, Span, Storyboard }
+import ./svg { Area, Font, Point }
+
+const whole = Area { x: 0.0, y: 0.0, width: 1280.0, height: 800.0 }
+const caption_area = Area { x: 24.0, y: 530.0, width: 1232.0, height: 72.0 }
+const timeline_area = Area { x: 24.0, y: 780.0, width: 1232.0, height: 6.0 }
+
+pub fn draw(puzzle: Puzzle, board: Storyboard) -> Text {
+  title = "Watching a search backtrack"
+  parts: List<Html> = [
+    svg.box(whole, svg.paper),
+    svg.text(title, whole.at(24.0, 32.0), Font { size: 26.0, is_bold: true }),
+    timeline(board),
+    Html.join(board.shots.map(shot => narration(puzzle, shot))),
+  ]
+  page: Html = """
+    <svg xmlns="http://www.w3.org/2000/svg" viewBox="0 0 {whole.width} {whole.height}" font-family="Helvetica, Arial, sans-serif">
+    <title>{title}</title>
+    {parts}</svg>
+
+    """
+  page.xml()
+}
+
+fn accent(event: Event) -> Str {
+  match event {
+    :placement(_, _) | :ending(:finished) => svg.placing
+    :retreat(_, _) | :ending(:impossible) => svg.retreating
+    :summary(_) => svg.condensing
+    :opening | :ending(:limit_reached) => svg.ink
+  }
+}
+
+// A shot's caption, and the count of steps so far.
+fn narration(puzzle: Puzzle, shot: Shot) -> Html {
+  caption = captions.caption(puzzle, shot)
+  color = accent(shot.event)
+  max_width = caption_area.width - 40.0
+  content = Html.join([
+    svg.box(caption_area, svg.card, stroke: color, radius: 10.0, line: 2.0),
+    svg.text(caption.headline, caption_area.at(20.0, 23.0), Font {
+      size: 22.0,
+      color,
+      is_bold: true,
+      max_width,
+    }),
+    svg.text(caption.detail, caption_area.at(20.0, 51.0), Font { size: 18.0, max_width }),
+    svg.text(
+      captions.account(shot.tally),
+      Point { x: whole.width - 24.0, y: 32.0 },
+      Font { size: 19.0, anchor: :end },
+    ),
+  ])
+  motion.in_shot(shot, content)
+}
+
+// A bar with a stripe for each shot, and a marker that moves along it.
+fn timeline(board: Storyboard) -> Html {
+  scale = timeline_area.width / board.running_time.float_seconds()
+  stripes = board.shots.map(shot => {
+    x = timeline_area.x + scale * shot.span.start.float_seconds()
+    width = scale * (shot.span.end - shot.span.start).float_seconds()
+    svg.box(Area { ..timeline_area, x, width: width * 0.9 }, accent(shot.event))
+  })
+
+  tip = timeline_area.at(timeline_area.width - 4.0, -6.0)
+  marker =
+    svg.box(Area { x: tip.x, y: tip.y, width: 8.0, height: 18.0 }, svg.card, svg.ink, 4.0, 2.0)
+  span = Span { start: 0s, end: board.running_time }
+  Html.join(stripes + [motion.slide_in(span, timeline_area.width, marker)])
+}
