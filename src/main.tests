@@ -76,3 +76,10 @@ test "an animation that can't be saved is a failure" with scenarios {
     expect run_command("pair -g 2x1 -o nowhere/out.svg").exit_code == 3
   })
 }
+
+test "a fabric's name can't add markup to the picture" with scenarios {
+  with_tool(() => {
+    picture = run_command("- -g 2x1", input: "<b>& <b>& <b>& <b>&\n".repeat(2)).stdout
+    expect picture.contains("&lt;b&gt;&amp;") and not picture.contains("<b>")
+  })
+}

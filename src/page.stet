@@ -1,20 +1,24 @@
 // Puts the whole picture together.
 import markup
 import ./captions
+import ./fabrics
 import ./motion
 import ./quilt { Puzzle }
 import ./storyboard { Event, Shot, Span, Storyboard }
 import ./svg { Area, Font, Point }
 
 const whole = Area { x: 0.0, y: 0.0, width: 1280.0, height: 800.0 }
+const legend_area = Area { x: 24.0, y: 52.0, width: 1232.0, height: 20.0 }
 const caption_area = Area { x: 24.0, y: 530.0, width: 1232.0, height: 72.0 }
 const timeline_area = Area { x: 24.0, y: 780.0, width: 1232.0, height: 6.0 }
 
 pub fn draw(puzzle: Puzzle, board: Storyboard) -> Text {
   title = "Watching a search backtrack"
   parts: List<Html> = [
+    fabrics.definitions(puzzle),
     svg.box(whole, svg.paper),
-    svg.text(title, whole.at(24.0, 32.0), Font { size: 26.0, is_bold: true }),
+    svg.text(title, whole.at(24.0, 28.0), Font { size: 26.0, is_bold: true }),
+    fabrics.legend(puzzle, legend_area),
     timeline(board),
     Html.join(board.shots.map(shot => narration(puzzle, shot))),
   ]
@@ -52,7 +56,7 @@ fn narration(puzzle: Puzzle, shot: Shot) -> Html {
     svg.text(caption.detail, caption_area.at(20.0, 51.0), Font { size: 18.0, max_width }),
     svg.text(
       captions.account(shot.tally),
-      Point { x: whole.width - 24.0, y: 32.0 },
+      Point { x: whole.width - 24.0, y: 28.0 },
       Font { size: 19.0, anchor: :end },
     ),
   ])
