@@ -5,6 +5,7 @@
 // safe because only numbers go into it.
 import markup
 import ./storyboard { Shot, Span }
+import ./svg { Point }
 
 // Shows `content` for a span of time.
 pub fn during(span: Span, content: Html) -> Html {
@@ -19,6 +20,11 @@ pub fn after(start: Duration, content: Html) -> Html {
   hide =
     markup.any_html("<set attributeName='display' to='none' begin='0ms' end='{start.ms()}ms'/>")
   "<g>{hide}{content}</g>\n"
+}
+
+// Shows `content` from `start` on, until `end` if there is one.
+pub fn between(start: Duration, end: Duration?, content: Html) -> Html {
+  if end is some(time) { during(Span { start, end: time }, content) } else { after(start, content) }
 }
 
 // Shows `content` for the length of a shot. The ending stays on screen.
@@ -37,6 +43,39 @@ pub fn slide_in(span: Span, distance: F64, content: Html) -> Html {
     "<animateTransform attributeName='transform' type='translate' from='{-distance} 0' to='0 0' {timing(span)}/>"
   )
   "<g>{slide}{content}</g>\n"
+}
+
+pub data Pose { center: Point, degrees: Int, scale: F64 }
+
+// Carries `content` from `home` to `place` during `arrival`, and back during any `departure`.
+pub fn visit(home: Pose, place: Pose, arrival: Span, departure: Span?, content: Html) -> Html {
+  var nested = copy content
+  for kind in Transform.all {
+    (from, to) = (kind.value(home), kind.value(place))
+    var moves: List<Html> = [ease(kind, from, to, arrival)]
+    if departure is some(span) { moves.push(ease(kind, to, from, span)) }
+    nested = "<g transform='{kind.name}({to})'>{moves}{nested}</g>"
+  }
+
+  nested
+}
+
+// From the innermost to the outermost.
+type Transform = scale | rotate | translate
+
+fn Transform.value(self, pose: Pose) -> Text {
+  match self {
+    :scale => pose.scale.to_fixed(4)
+    :rotate => "{pose.degrees}"
+    :translate => "{svg.px(pose.center.x)} {svg.px(pose.center.y)}"
+  }
+}
+
+fn ease(kind: Transform, from: Str, to: Str, span: Span) -> Html {
+  if span.end.ms() == span.start.ms() or from == to { return "" }
+  markup.any_html(
+    "<animateTransform attributeName='transform' type='{kind.name}' values='{from};{to}' {timing(span)} calcMode='spline' keyTimes='0;1' keySplines='.4 0 .2 1'/>"
+  )
 }
 
 // SMIL reads a duration of zero as forever, so callers have to leave such an animation out.

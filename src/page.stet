@@ -1,26 +1,34 @@
 // Puts the whole picture together.
 import markup
+import ./quilt_panel { QuiltPanel }
 import ./captions
 import ./fabrics
 import ./motion
 import ./quilt { Puzzle }
 import ./storyboard { Event, Shot, Span, Storyboard }
 import ./svg { Area, Font, Point }
+import ./tray { Tray }
 
 const whole = Area { x: 0.0, y: 0.0, width: 1280.0, height: 800.0 }
 const legend_area = Area { x: 24.0, y: 52.0, width: 1232.0, height: 20.0 }
+const quilt_area = Area { x: 24.0, y: 82.0, width: 438.0, height: 438.0 }
 const caption_area = Area { x: 24.0, y: 530.0, width: 1232.0, height: 72.0 }
+const tray_area = Area { x: 24.0, y: 612.0, width: 1232.0, height: 156.0 }
 const timeline_area = Area { x: 24.0, y: 780.0, width: 1232.0, height: 6.0 }
 
 pub fn draw(puzzle: Puzzle, board: Storyboard) -> Text {
   title = "Watching a search backtrack"
+  options = Tray.new(puzzle.patches.size, tray_area)
   parts: List<Html> = [
     fabrics.definitions(puzzle),
     svg.box(whole, svg.paper),
     svg.text(title, whole.at(24.0, 28.0), Font { size: 26.0, is_bold: true }),
     fabrics.legend(puzzle, legend_area),
+    options.draw(puzzle, board),
     timeline(board),
     Html.join(board.shots.map(shot => narration(puzzle, shot))),
+    // This is last, as patches fly over the rest.
+    QuiltPanel.new(puzzle.grid, quilt_area).draw(board, options),
   ]
   page: Html = """
     <svg xmlns="http://www.w3.org/2000/svg" viewBox="0 0 {whole.width} {whole.height}" font-family="Helvetica, Arial, sans-serif">

@@ -74,6 +74,23 @@ pub fn make(puzzle: Puzzle, search: Search, running_time: Duration, pace: Durati
   }
 }
 
+// A shown patch's time on the quilt: the shot that places it, and any that takes it back.
+pub data Stay { choice: Choice, square: Size, placed: Span, removed: Span? = none }
+
+pub fn Storyboard.stays(self) -> List<Stay> {
+  var stays = List<Stay>(), on_quilt = List<Size>()
+  for shot in @shots {
+    if shot.event is :placement(choice, _) {
+      on_quilt.push(stays.size)
+      stays.push(Stay { choice, square: shot.square, placed: shot.span })
+    } else if shot.event is :retreat(_, _) {
+      stays[on_quilt.remove(shot.square - 1)].removed = shot.span
+    }
+  }
+
+  stays
+}
+
 // The shots so far, and the state of the search after them.
 type Reel {
   running_time: Duration,

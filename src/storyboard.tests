@@ -53,3 +53,14 @@ test "by a retreat, every option that fit has been seen to fail" (seed: u64, sec
     }
   }
 }
+
+test "the patches that stay to the end are the search's layout" (
+  seed: u64,
+  limit: u16,
+  seconds: u8,
+) {
+  puzzle = samples.scraps(seed)
+  run = solver.solve(puzzle, Int(limit))
+  stays = make(puzzle, run, 1s * (Int(seconds) + 1), 1s).stays()
+  expect stays.filter(stay => stay.removed is none).map(stay => stay.choice) == run.layout
+}

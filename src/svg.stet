@@ -22,6 +22,10 @@ pub fn Area.center(self) -> Point { Point { x: @x + @width / 2.0, y: @y + @heigh
 // The point that's this far from the top left corner.
 pub fn Area.at(self, x: F64, y: F64) -> Point { Point { x: @x + x, y: @y + y } }
 
+pub fn square_around(center: Point, size: F64) -> Area {
+  Area { x: center.x - size / 2.0, y: center.y - size / 2.0, width: size, height: size }
+}
+
 // Rounds a coordinate, to keep the file small.
 pub fn px(value: F64) -> F64 { (value * 100.0).round() / 100.0 }
 
@@ -35,6 +39,26 @@ pub fn box(
   """
     <rect x="{px(area.x)}" y="{px(area.y)}" width="{px(area.width)}" height="{px(area.height)}" rx="{px(radius)}" fill="{fill}" stroke="{stroke}" stroke-width="{px(line)}"/>
     """
+}
+
+pub fn panel(area: Area) -> Html { box(area, card, stroke: faint, radius: 10.0) }
+
+// A white symbol on a disk, which stands out on any fabric. `symbol` is a path within 10 units of
+// the origin.
+fn badge(center: Point, radius: F64, color: Str, symbol: Str) -> Html {
+  """
+    <g transform="translate({px(center.x)} {px(center.y)}) scale({(radius / 10.0).to_fixed(3)})" stroke="white" stroke-linecap="round" stroke-linejoin="round"><circle r="10" fill="{color}" stroke-width="1.5"/><path d="{symbol}" fill="none" stroke-width="2.2"/></g>
+    """
+}
+
+// A cross, which always means that fabrics clash.
+pub fn clash_badge(center: Point, radius: F64) -> Html {
+  badge(center, radius, retreating, "M-4-4L4 4M4-4L-4 4")
+}
+
+// A U-turn, which always means that something fit, but led to a dead end.
+pub fn failed_badge(center: Point, radius: F64) -> Html {
+  badge(center, radius, ink, "M-2-5L-5-2L-2 1M-5-2H2A3.2 3.2 0 0 1 2 4.5H-1")
 }
 
 pub type Anchor = start | middle | end
