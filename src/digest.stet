@@ -4,9 +4,9 @@ import ./search { Step }
 
 const glimpse_count = 4
 
-// A place where nothing fit: an empty square, with certain fabrics next to it. `example` is what
+// A place where nothing fit: an empty square, and the fabrics to blame. `example` is what
 // the dead end had added to the quilt on the first of those `times`.
-pub data Snag { square: Size, neighbors: Neighbors, times: Int, example: List<Choice> }
+pub data Snag { square: Size, culprits: Neighbors, times: Int, example: List<Choice> }
 
 pub data Digest {
   steps: Int,
@@ -37,10 +37,10 @@ pub fn digest(puzzle: Puzzle, edit layout: List<Choice>, steps: [Step]) -> Diges
       :retreat if step.options.fit > 0 => all_failed += 1
       :retreat => {
         nothing_fit += 1
-        neighbors = puzzle.next_neighbors(layout)
-        edit snag = snags.get_or_insert_by((step.square, neighbors), () => Snag {
+        culprits = step.options.culprits(puzzle.next_neighbors(layout))
+        edit snag = snags.get_or_insert_by((step.square, culprits), () => Snag {
           square: step.square,
-          neighbors,
+          culprits,
           times: 0,
           example: copy layout[base..],
         })

@@ -10,7 +10,7 @@ test "a digest names the branches, and the fabric that blocked them" {
   expect found.branches == [first, Choice { patch: 0, turn: 1 }]
   expect (found.steps, found.deepest, found.nothing_fit, found.all_failed) == (4, 0, 2, 0)
   expect found.commonest
-    == Snag { square: 1, neighbors: Neighbors { above: none, left: 0 }, times: 2, example: [first] }
+    == Snag { square: 1, culprits: Neighbors { above: none, left: 0 }, times: 2, example: [first] }
 }
 
 test "a digest explains every retreat, and its snag is the commonest" (seed: u64) {
@@ -27,7 +27,7 @@ test "a digest explains every retreat, and its snag is the commonest" (seed: u64
     var replay = copy layout, stuck_at = List<(Size, Neighbors)>()
     for step in inside {
       if step.move == :retreat and step.options.fit == 0 {
-        stuck_at.push((replay.size, puzzle.next_neighbors(replay)))
+        stuck_at.push((replay.size, step.options.culprits(puzzle.next_neighbors(replay))))
       }
 
       step.apply(edit replay)
@@ -38,9 +38,19 @@ test "a digest explains every retreat, and its snag is the commonest" (seed: u64
     expect layout == replay
     expect found.nothing_fit == stuck_at.size
     expect found.nothing_fit + found.all_failed == inside.count(step => step.move == :retreat)
-    expect snag.times == stuck_at.count(place => place == (snag.square, snag.neighbors))
+    expect snag.times == stuck_at.count(place => place == (snag.square, snag.culprits))
     expect stuck_at.all(place => stuck_at.count(other => other == place) <= snag.times)
-    expect puzzle.next_neighbors(layout + snag.example) == snag.neighbors
+    around = puzzle.next_neighbors(layout + snag.example)
+    expect snag.culprits.above is none or snag.culprits.above == around.above
+    expect snag.culprits.left is none or snag.culprits.left == around.left
     expect layout.size + snag.example.size == snag.square
   }
+}
+
+test "a neighbor that nothing clashed with isn't blamed" {
+  puzzle = samples.puzzle(2, 2, "a b c d\ne e red e\ngold gold gold gold\nred red red red")
+  var layout = List.filled_by(2, patch => Choice { patch, turn: 0 })
+  found = digest(puzzle, edit layout, search.solve(puzzle, 4).steps[2..])
+  expect found.commonest.square == 3
+  expect found.commonest.culprits == Neighbors { above: puzzle.patches[3].top, left: none }
 }

@@ -72,16 +72,7 @@ fn QuiltPanel.explanation(self, shot: Shot) -> Html {
   match shot.event {
     :placement(_, _) => motion.during(shot.span, @outline(shot.square, svg.placing))
     :retreat(_, options) => {
-      // The neighbors are only blamed on the sides where something clashed.
-      culprits = Neighbors {
-        above: if options.clash_above + options.clash_both > 0 {
-          shot.neighbors.above
-        } else {
-          none
-        },
-        left: if options.clash_left + options.clash_both > 0 { shot.neighbors.left } else { none },
-      }
-
+      culprits = options.culprits(shot.neighbors)
       words = if options.fit == 0 { "nothing fits" } else { "{options.fit} tried" }
       motion.during(
         shot.span.part(0, lifting),
@@ -107,7 +98,7 @@ fn QuiltPanel.fast_forward(self, span: Span, base: Size, found: Digest) -> Html 
   }
 
   snag = found.commonest
-  stuck = @stuck(snag.square, snag.neighbors, "stuck ×{snag.times.with_commas()}", svg.condensing)
+  stuck = @stuck(snag.square, snag.culprits, "stuck ×{snag.times.with_commas()}", svg.condensing)
   parts.push(
     motion.during(span.part(settling, 100), Html.join([@ghosts(base, snag.example), stuck]))
   )

@@ -3,13 +3,21 @@
 part proofs/search
 
 import ./legal { is_finished, is_legal, may_place }
-import ./quilt { Choice, Puzzle }
+import ./quilt { Choice, Neighbors, Puzzle }
 
 // What became of a square's options, which are the unused patches in each turn that looks
 // different. Those that clash are eliminated, and those that fit are tried in order.
 pub data Options { fit: Int = 0, clash_above: Int = 0, clash_left: Int = 0, clash_both: Int = 0 }
 
 pub fn Options.eliminated(self) -> Int { @clash_above + @clash_left + @clash_both }
+
+// Leaves out a neighbor that no option clashed with.
+pub fn Options.culprits(self, neighbors: Neighbors) -> Neighbors {
+  Neighbors {
+    above: if @clash_above + @clash_both > 0 { neighbors.above } else { none },
+    left: if @clash_left + @clash_both > 0 { neighbors.left } else { none },
+  }
+}
 
 // A retreat takes back the patch that was placed last.
 pub type Move = place(Choice) | retreat
