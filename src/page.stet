@@ -8,10 +8,12 @@ import ./quilt { Puzzle }
 import ./storyboard { Event, Shot, Span, Storyboard }
 import ./svg { Area, Font, Point }
 import ./tray { Tray }
+import ./tree_panel
 
 const whole = Area { x: 0.0, y: 0.0, width: 1280.0, height: 800.0 }
 const legend_area = Area { x: 24.0, y: 52.0, width: 1232.0, height: 20.0 }
 const quilt_area = Area { x: 24.0, y: 82.0, width: 438.0, height: 438.0 }
+const tree_area = Area { x: 472.0, y: 82.0, width: 784.0, height: 438.0 }
 const caption_area = Area { x: 24.0, y: 530.0, width: 1232.0, height: 72.0 }
 const tray_area = Area { x: 24.0, y: 612.0, width: 1232.0, height: 156.0 }
 const timeline_area = Area { x: 24.0, y: 780.0, width: 1232.0, height: 6.0 }
@@ -25,6 +27,7 @@ pub fn draw(puzzle: Puzzle, board: Storyboard) -> Text {
     svg.text(title, whole.at(24.0, 28.0), Font { size: 26.0, is_bold: true }),
     fabrics.legend(puzzle, legend_area),
     options.draw(puzzle, board),
+    tree_panel.draw(puzzle, board.shots, tree_area),
     timeline(board),
     Html.join(board.shots.map(shot => narration(puzzle, shot))),
     // This is last, as patches fly over the rest.

@@ -1,0 +1,62 @@
+// The search tree that the shots make, and where each node goes across the page.
+import ./storyboard { Shot }
+
+// A summary is drawn as a triangle with a number under it, which needs more room than a patch.
+const summary_width = 1.6
+
+// The opening shot makes the root, and each placement or summary makes a node below the last patch
+// on the quilt. If the search was cut short, the ending makes one for what wasn't tried.
+//
+// `shot` and `retreat` are positions in the list of shots. `x` is in widths of a leaf.
+pub data Node { shot: Size, parent: Size?, depth: Size, retreat: Size? = none, x: F64 = 0.0 }
+
+pub data Tree { nodes: List<Node>, width: F64 }
+
+pub fn grow(shots: [Shot]) -> Tree {
+  var nodes = List<Node>(), path = List<Size>()
+  for at, shot in shots {
+    node = Node { shot: at, parent: path.last(), depth: path.size }
+    match shot.event {
+      :opening | :placement(_, _) => {
+        path.push(nodes.size)
+        nodes.push(node)
+      }
+      :summary(_) | :ending(:limit_reached) => nodes.push(node)
+      :retreat(_, _) => nodes[path.remove(shot.square)].retreat = at
+      :ending(:finished | :impossible) => {}
+    }
+  }
+
+  width = spread(edit nodes, shots)
+  Tree { nodes, width }
+}
+
+pub fn leaf_width(shot: Shot) -> F64 {
+  if shot.event is :summary(_) { summary_width } else { 1.0 }
+}
+
+// Lines the leaves up in the order that they were reached, and centers each other node over its
+// children. Returns the total width.
+fn spread(edit nodes: List<Node>, shots: [Shot]) -> F64 {
+  var children = List.filled(nodes.size, List<Size>())
+  for at, node in nodes {
+    if node.parent is some(parent) { children[parent].push(at) }
+  }
+
+  var width = 0.0
+  for at in 0..nodes.size {
+    if not children[at].is_empty() { continue }
+    room = leaf_width(shots[nodes[at].shot])
+    nodes[at].x = width + room / 2.0
+    width += room
+  }
+
+  // Children come after their parent, so going backward places them first.
+  for at in reverse 0..nodes.size {
+    if children[at].first() is some(first) and children[at].last() is some(last) {
+      nodes[at].x = (nodes[first].x + nodes[last].x) / 2.0
+    }
+  }
+
+  width
+}

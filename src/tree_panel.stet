@@ -1,0 +1,193 @@
+// The panel where the search tree grows. It has a row for each square of the quilt.
+import markup
+import ./captions
+import ./digest { Digest }
+import ./fabrics
+import ./motion
+import ./quilt { Choice, Puzzle }
+import ./storyboard { Shot }
+import ./svg { Area, Font, Point }
+import ./tree { Node, Tree }
+
+const heading_height = 34.0
+const label_width = 84.0
+const margin = 16.0
+const min_label_gap = 16.0
+
+// `step` is the width of a leaf and its gap, and `size` is the width of a node.
+type TreePanel {
+  area: Area,
+  shots: [Shot],
+  tree: Tree,
+  left: F64,
+  step: F64,
+  row_height: F64,
+  size: F64,
+}
+
+pub fn draw(puzzle: Puzzle, shots: [Shot], area: Area) -> Html {
+  grown = tree.grow(shots)
+  squares = puzzle.grid.squares()
+  room = area.width - label_width - margin
+  step = min(room / grown.width, 70.0)
+  row_height = (area.height - heading_height - margin) / F64(squares + 1)
+  left = label_width + (room - step * grown.width) / 2.0
+  size = min(min(0.85 * step, 0.7 * row_height), 48.0)
+  panel = TreePanel { area, shots, tree: grown, left, step, row_height, size }
+  nodes = panel.tree.nodes
+  Html.join(
+    [svg.panel(area), panel.heading(), panel.rows(squares)]
+      + nodes.map(node => panel.edge(node))
+      + nodes.map(node => panel.node(puzzle, node))
+  )
+}
+
+fn TreePanel.row_y(self, depth: Size) -> F64 {
+  @area.y + heading_height + (F64(depth) + 0.5) * @row_height
+}
+
+fn TreePanel.center(self, node: Node) -> Point {
+  Point { x: @area.x + @left + node.x * @step, y: @row_y(node.depth) }
+}
+
+fn TreePanel.heading(self) -> Html {
+  font = Font { size: 14.0, color: svg.muted }
+  x = @area.width - 450.0
+  Html.join([
+    svg.text("Search tree", @area.at(16.0, 19.0), Font { size: 16.0, is_bold: true }),
+    svg.clash_badge(@area.at(x, 19.0), 9.0),
+    svg.text("nothing fit next", @area.at(x + 15.0, 19.0), font),
+    svg.failed_badge(@area.at(x + 138.0, 19.0), 9.0),
+    svg.text("all below failed", @area.at(x + 153.0, 19.0), font),
+    triangle(@area.at(x + 276.0, 10.0), @area.y + 27.0, 18.0),
+    svg.text("steps summarized", @area.at(x + 292.0, 19.0), font),
+  ])
+}
+
+fn TreePanel.rows(self, squares: Size) -> Html {
+  font = Font { size: 13.0, color: svg.muted }
+  var parts = List<Html>(), last_y = F64.infinity()
+  for depth in reverse 0..=squares {
+    y = @row_y(depth)
+    if last_y - y < min_label_gap { continue }
+    last_y = y
+    rule = Area {
+      x: @area.x + label_width,
+      y,
+      width: @area.width - label_width - margin,
+      height: 1.0,
+    }
+
+    parts.push(svg.box(rule, svg.paper))
+    parts.push(
+      svg.text(
+        if depth == 0 { "start" } else { "square {depth}" },
+        Point { x: @area.x + margin, y },
+        Font { ..font, max_width: label_width - margin },
+      )
+    )
+  }
+
+  Html.join(parts)
+}
+
+// The line up to a node's parent. It's thick while the node's patch is on the quilt.
+fn TreePanel.edge(self, node: Node) -> Html {
+  parent = node.parent else return ""
+  (from, to) = (@center(@tree.nodes[parent]), @center(node))
+  shot = @shots[node.shot]
+  width = min(0.14 * @size + 0.6, 4.5)
+  thin = motion.after(shot.span.start, curve(from, to, "#a99f8e", 0.4 * width))
+  if shot.event is not :placement(_, _) { return thin }
+  end = node.retreat.map(at => @shots[at].span.end)
+  Html.join([thin, motion.between(shot.span.start, end, curve(from, to, svg.placing, width))])
+}
+
+fn curve(from: Point, to: Point, color: Str, width: F64) -> Html {
+  middle = svg.px((from.y + to.y) / 2.0)
+  (x0, y0, x1, y1) = (svg.px(from.x), svg.px(from.y), svg.px(to.x), svg.px(to.y))
+  """
+    <path d="M{x0} {y0}C{x0} {middle} {x1} {middle} {x1} {y1}" fill="none" stroke="{color}" stroke-width="{svg.px(width)}"/>
+    """
+}
+
+fn TreePanel.node(self, puzzle: Puzzle, node: Node) -> Html {
+  shot = @shots[node.shot]
+  center = @center(node)
+  shape = match shot.event {
+    :placement(choice, _) => @patch(node, choice)
+    :summary(found) => @summary(node, found)
+    :ending(_) => @disk(center, "?")
+    :opening | :retreat(_, _) => @disk(center, "")
+  }
+
+  // Pointing at a dead end repeats why it failed.
+  caption = captions.caption(puzzle, @shots[node.retreat else node.shot])
+  motion.after(shot.span.start, "<title>{caption.headline} {caption.detail}</title>{shape}")
+}
+
+fn TreePanel.disk(self, center: Point, label: Str) -> Html {
+  size = if label.is_empty() { 0.5 * @size } else { @size }
+  font = Font { size: 0.75 * size, color: svg.card, is_bold: true, anchor: :middle }
+  Html.join([
+    svg.box(svg.square_around(center, size), svg.ink, radius: size / 2.0),
+    svg.text(label, center, font),
+  ])
+}
+
+fn TreePanel.patch(self, node: Node, choice: Choice) -> Html {
+  center = @center(node)
+  var parts: List<Html> = [
+    fabrics.draw_patch(choice, center, @size),
+    motion.during(@shots[node.shot].span, @ring(center, svg.placing)),
+  ]
+  if node.retreat is some(at) {
+    retreat = @shots[at]
+    corner = Point { x: center.x + 0.3 * @size, y: center.y + 0.4 * @size }
+    badge = if retreat.failed.is_empty() {
+      svg.clash_badge(corner, 0.3 * @size)
+    } else {
+      svg.failed_badge(corner, 0.3 * @size)
+    }
+
+    parts.push(motion.during(retreat.span, @ring(center, svg.retreating)))
+    parts.push(
+      motion.after(retreat.span.end, svg.box(svg.square_around(center, @size), "{svg.card}77"))
+    )
+    parts.push(motion.after(retreat.span.start, badge))
+  }
+
+  Html.join(parts)
+}
+
+fn TreePanel.ring(self, center: Point, color: Str) -> Html {
+  svg.box(svg.square_around(center, 1.2 * @size), "none", color, 0.15 * @size, 0.14 * @size)
+}
+
+// A triangle that reaches down as far as its dead ends did.
+fn TreePanel.summary(self, node: Node, found: Digest) -> Html {
+  shot = @shots[node.shot]
+  center = @center(node)
+  tip = Point { ..center, y: center.y - 0.3 * @size }
+  base = @row_y(found.deepest + 1) + 0.35 * @size
+  width = 0.88 * tree.leaf_width(shot) * @step
+  font = Font {
+    size: 14.0,
+    color: svg.condensing,
+    is_bold: true,
+    anchor: :middle,
+    max_width: width,
+  }
+
+  Html.join([
+    triangle(tip, base, width),
+    motion.during(shot.span, triangle(tip, base, width, fill: svg.condensing)),
+    svg.text(found.steps.with_commas(), Point { ..center, y: base + 10.0 }, font),
+  ])
+}
+
+fn triangle(tip: Point, base: F64, width: F64, fill: Str = "#e4dbf7") -> Html {
+  """
+    <path d="M{svg.px(tip.x)} {svg.px(tip.y)}L{svg.px(tip.x + width / 2.0)} {svg.px(base)}h{svg.px(-width)}Z" fill="{fill}" stroke="{svg.condensing}" stroke-linejoin="round"/>
+    """
+}
