@@ -46,10 +46,10 @@ fn retreat(puzzle: Puzzle, shot: Shot, undone: Choice, options: Options) -> Capt
     }
   }
 
-  var detail = if options.fit == 1 {
-    "The only option that fit led to a dead end."
-  } else {
-    "All {options.fit} options that fit led to dead ends."
+  var detail = match options.fit {
+    1 => "The only option that fit led to a dead end."
+    2 => "Both options that fit led to dead ends."
+    else => "All {options.fit} options that fit led to dead ends."
   }
 
   if options.eliminated() > 0 {
@@ -93,7 +93,7 @@ fn summary(puzzle: Puzzle, square: Size, found: Digest) -> Caption {
   branches = if found.branches.size == 1 {
     "{choice_name(found.branches[0])} on square {square + 1} is a dead end"
   } else {
-    "{found.branches.size} options for square {square + 1} are all dead ends"
+    "{found.branches.size} options for square {square + 1} are dead ends"
   }
 
   snag = found.commonest

@@ -23,7 +23,7 @@ test "each step is told with its reason" {
 
 test "a summary says how long it is and where it got stuck" {
   expect script(samples.two_retreats(), 100, 10s)[1]
-    == "Fast forward 4 steps: 2 options for square 1 are all dead ends. Nothing fit 2 times, at square 2 because of red on the left."
+    == "Fast forward 4 steps: 2 options for square 1 are dead ends. Nothing fit 2 times, at square 2 because of red on the left."
 }
 
 test "a retreat after options were tried isn't blamed on clashes alone" {

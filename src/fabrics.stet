@@ -115,13 +115,10 @@ fn pattern(fabric: Fabric, look: Look) -> Html {
 // A patch is drawn this wide, around the origin, and scaled where it's used.
 pub const patch_size = 100.0
 
-// Four triangles, stitched together under a button. The button's letter turns with the patch.
+// Four triangles, stitched together under a button. The button's letter turns with the patch, and
+// is underlined so that an H on its side isn't read as an I.
 fn patch_shape(index: Size, patch: Patch) -> Html {
-  letter = svg.text(
-    captions.patch_name(index),
-    Point { x: 0.0, y: 0.0 },
-    Font { size: 21.0, is_bold: true, anchor: :middle, max_width: 22.0 },
-  )
+  letter = button(index, Point { x: 0.0, y: 0.0 }, 15.0)
   """
     <g id="patch{index}">
     <path d="M0 0L-50-50H50Z" fill="url(#fabric{patch.top})"/>
@@ -130,9 +127,23 @@ fn patch_shape(index: Size, patch: Patch) -> Html {
     <path d="M0 0L-50 50V-50Z" fill="url(#fabric{patch.left})"/>
     <path d="M-50-50L50 50M50-50L-50 50" stroke="{svg.card}" stroke-dasharray="4 3"/>
     <path d="M-50-50H50V50H-50Z" fill="none" stroke="{svg.card}" stroke-width="1.5"/>
-    <circle r="14" fill="{svg.card}"/>{letter}</g>
+    {letter}<path d="M-6 10.5H6" stroke="{svg.ink}" stroke-width="1.5"/></g>
 
     """
+}
+
+fn button(patch: Size, center: Point, radius: F64) -> Html {
+  font = Font { size: 1.35 * radius, is_bold: true, anchor: :middle, max_width: 1.4 * radius }
+  disk = svg.box(svg.square_around(center, 2.0 * radius), svg.card, radius: radius)
+  Html.join([disk, svg.text(captions.patch_name(patch), center, font)])
+}
+
+// A patch that's drawn small, with a larger button whose letter stays upright.
+pub fn draw_thumbnail(choice: Choice, center: Point, size: F64) -> Html {
+  Html.join([
+    draw_patch(choice, center, size),
+    button(choice.patch, center, max(0.2 * size, min(0.3 * size, 7.5))),
+  ])
 }
 
 pub fn draw_patch(choice: Choice, center: Point, size: F64) -> Html {

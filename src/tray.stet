@@ -41,7 +41,7 @@ pub fn Tray.center(self, choice: Choice) -> Point {
 pub fn Tray.draw(self, puzzle: Puzzle, board: Storyboard) -> Html {
   var parts: List<Html> = [svg.panel(@area), @key(), @clash_marks(puzzle)]
   for choice in all_options(puzzle) {
-    parts.push(fabrics.draw_patch(choice, @center(choice), @patch_size()))
+    parts.push(fabrics.draw_thumbnail(choice, @center(choice), @patch_size()))
   }
 
   for shot in board.shots { parts.push(motion.in_shot(shot, @marks(shot))) }

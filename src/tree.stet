@@ -1,9 +1,6 @@
 // The search tree that the shots make, and where each node goes across the page.
 import ./storyboard { Shot }
 
-// A summary is drawn as a triangle with a number under it, which needs more room than a patch.
-const summary_width = 1.6
-
 // The opening shot makes the root, and each placement or summary makes a node below the last patch
 // on the quilt. If the search was cut short, the ending makes one for what wasn't tried.
 //
@@ -31,8 +28,10 @@ pub fn grow(shots: [Shot]) -> Tree {
   Tree { nodes, width }
 }
 
+// A summary is drawn as a triangle, which has to be wide enough for the number under it.
 pub fn leaf_width(shot: Shot) -> F64 {
-  if shot.event is :summary(_) { summary_width } else { 1.0 }
+  :summary(found) = shot.event else return 1.0
+  max(1.6, 0.5 * F64(found.steps.with_commas().size))
 }
 
 // Lines the leaves up in the order that they were reached, and centers each other node over its

@@ -138,12 +138,12 @@ fn TreePanel.disk(self, center: Point, label: Str) -> Html {
 fn TreePanel.patch(self, node: Node, choice: Choice) -> Html {
   center = @center(node)
   var parts: List<Html> = [
-    fabrics.draw_patch(choice, center, @size),
+    fabrics.draw_thumbnail(choice, center, @size),
     motion.during(@shots[node.shot].span, @ring(center, svg.placing)),
   ]
   if node.retreat is some(at) {
     retreat = @shots[at]
-    corner = Point { x: center.x + 0.3 * @size, y: center.y + 0.4 * @size }
+    corner = Point { x: center.x + 0.38 * @size, y: center.y + 0.48 * @size }
     badge = if retreat.failed.is_empty() {
       svg.clash_badge(corner, 0.3 * @size)
     } else {
