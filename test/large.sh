@@ -1,0 +1,14 @@
+#!/bin/sh
+# Runs a long search and a large quilt through the built program.
+set -eu
+
+# Too few sides differ for any layout, and there are far too many orders to try them all.
+for _ in $(seq 25); do echo 'red red red navy'; done > hopeless
+"$PROGRAM" hopeless --grid 5x5 --limit 3000000 --out long.svg 2> report
+grep -q '^Undecided' report
+grep -q '= 3,000,000 steps$' report
+test "$(wc -c < long.svg)" -lt 1000000
+
+for patch in $(seq 2500); do echo "a$patch b$patch c$patch d$patch"; done > many
+"$PROGRAM" many --grid 50x50 --time 1h --out large.svg 2> report
+grep -q '^2,500 shown + 0 summarized' report
