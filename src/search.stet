@@ -47,7 +47,7 @@ pub spec fn replayed(steps: [Step]) -> [Choice] {
 
 pub fn solve(puzzle: Puzzle, limit: Size) -> Search {
   claim result.layout == replayed(result.steps)
-  claim is_legal(puzzle, result.layout)
+  claim every taken in 0..=result.steps.size { is_legal(puzzle, replayed(result.steps[..taken])) }
   claim (result.outcome is :finished) == is_finished(puzzle, result.layout)
   claim if result.outcome is :impossible {
     every layout: List<Choice> { not is_finished(puzzle, layout) }
@@ -62,6 +62,7 @@ pub fn solve(puzzle: Puzzle, limit: Size) -> Search {
   while layout.size < puzzle.grid.squares() {
     invariant steps.size <= limit and layout == replayed(steps)
     invariant layout.size <= puzzle.grid.squares() and is_legal(puzzle, layout)
+    invariant every taken in 0..=steps.size { is_legal(puzzle, replayed(steps[..taken])) }
     invariant marks_used(puzzle, layout, is_used) and first_untried >= 0
     invariant has_missed_nothing(puzzle, layout, first_untried)
 
