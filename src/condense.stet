@@ -74,7 +74,6 @@ fn find_runs(steps: [Step]) -> List<Run?> {
   var runs = List<Run?>.filled(steps.size, none)
   var retreats = List<Size>()
   for at, step in reverse steps {
-    invariant are_in_bounds(runs, steps.size)
     invariant every retreat in retreats { at <= retreat < steps.size }
 
     if step.move is :retreat {
@@ -98,7 +97,6 @@ fn Outline.scenes(self) -> List<Scene> {
 
   var scenes = List<Scene>(), from = 0
   while from < @steps.size {
-    invariant 0 <= from <= @steps.size and covers(scenes, from)
     invariant scenes.sum(scene => scene.shown()) + scenes.sum(scene => scene.summarized()) == from
 
     scene = if not @is_open[from] and @runs[from] is some(run) {

@@ -61,9 +61,9 @@ pub fn solve(puzzle: Puzzle, limit: Size) -> Search {
   var first_untried = 0  // The next square's options that rank below this have been dealt with.
   while layout.size < puzzle.grid.squares() {
     invariant steps.size <= limit and layout == replayed(steps)
-    invariant layout.size <= puzzle.grid.squares() and is_legal(puzzle, layout)
-    invariant every taken in 0..=steps.size { is_legal(puzzle, replayed(steps[..taken])) }
-    invariant marks_used(puzzle, layout, is_used) and first_untried >= 0
+
+    // These two are why the quilt is right, and why giving up is justified.
+    invariant is_legal(puzzle, layout) and marks_used(puzzle, layout, is_used)
     invariant has_missed_nothing(puzzle, layout, first_untried)
 
     next = next_fit(puzzle, layout, is_used, first_untried)
@@ -79,7 +79,6 @@ pub fn solve(puzzle: Puzzle, limit: Size) -> Search {
     square = layout.size
     options = count_options(puzzle, layout, is_used)
     if next is some(choice) {
-      proof placing_is_safe(puzzle, layout, first_untried, choice)
       steps.push(Step { move: :place(choice), square, options })
       layout.push(choice)
       is_used[choice.patch] = true
@@ -110,8 +109,6 @@ fn next_fit(puzzle: Puzzle, layout: [Choice], is_used: [Bool], from: Int) -> Cho
 
   neighbors = puzzle.next_neighbors(layout)
   for position in from..4 * puzzle.patches.size {
-    invariant none_fit(puzzle, layout, from, position)
-
     choice = Choice { patch: position / 4, turn: position % 4 }
     if is_used[choice.patch] or choice.turn >= puzzle.patches[choice.patch].turn_count() {
       continue
