@@ -15,3 +15,22 @@
    presented as that.
 5. The reason given for a retreat is the real one.
 6. The solver takes no more steps than the limit, and the animation lasts the running time.
+
+## Other rules
+- Squares are filled in reading order. Patches are tried in the order listed, each turning clockwise.
+- A turn that looks like an earlier one of the same patch isn't an option. Two identical patches are
+  both tried, as a plain backtracker would. Patches are never flipped over.
+- A search that settles the question on its last allowed step isn't undecided.
+- Fewer patches than squares is a mistake in the input, and no animation is made.
+- Fabric names that differ only in case or spacing are the same fabric. Different fabrics never get
+  both the same color and the same print, even if their names ask for that.
+- A summary is one or more whole dead ends in a row on the same square. Placements that are never
+  taken back are always shown.
+- Time goes first to the way down to the first retreat. Two thirds of what's left goes to the shortest
+  dead ends, and the rest to splitting up the longest.
+- A search that needs less than the running time is slowed to fill it. If the time is too short even
+  when condensed, the animation is faster than the pace, and the command says so.
+- The animation plays once and holds its last frame, which is also what a still viewer shows.
+- The result goes to standard error. The exit code is 0 for all three endings, 2 for bad input, and
+  3 if the SVG can't be written. `-` reads the patches from standard input, and `--out` may not be
+  the list of patches.
