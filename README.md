@@ -20,7 +20,7 @@ Those are the three ways that a search can end: **finished**, **no layout exists
 | `--pace 2s` | the least time for a placement. A retreat gets twice that, and a summary three times | 1s |
 | `--out FILE` | where to save the SVG | it's printed |
 
-A longer time or a quicker pace shows more steps. Grids up to about 5x5 are readable on a projector.
+A longer time or a quicker pace shows more steps. On a large grid, such as 5x5, the tree gets small.
 The search keeps every step, at about 80 bytes each, and ten million steps on 5x5 take 2 seconds.
 
 ## The patches
