@@ -2,7 +2,10 @@
 // patches in the order that they were listed, each through its turns.
 part proofs/search
 
-import ./legal { is_finished, is_legal, may_place }
+import ./legal {
+  all_choices, are_culprits, are_neighbors, clashes_on, is_finished, is_legal, is_new_look,
+  may_place,
+}
 import ./quilt { Choice, Neighbors, Puzzle }
 
 // What became of a square's options, which are the unused patches in each turn that looks
@@ -11,12 +14,33 @@ pub data Options { fit: Int = 0, clash_above: Int = 0, clash_left: Int = 0, clas
 
 pub fn Options.eliminated(self) -> Int { @clash_above + @clash_left + @clash_both }
 
+// Whether `options` has the right counts for the square after `layout`, among these choices.
+pub spec fn counts(options: Options, puzzle: Puzzle, layout: [Choice], among: [Choice]) -> Bool {
+  options.fit == among.count(choice => clashes_on(puzzle, layout, choice, false, false))
+    and options.clash_above
+      == among.count(choice => clashes_on(puzzle, layout, choice, true, false))
+    and options.clash_left == among.count(choice => clashes_on(puzzle, layout, choice, false, true))
+    and options.clash_both == among.count(choice => clashes_on(puzzle, layout, choice, true, true))
+}
+
 // Leaves out a neighbor that no option clashed with.
 pub fn Options.culprits(self, neighbors: Neighbors) -> Neighbors {
   Neighbors {
     above: if @clash_above + @clash_both > 0 { neighbors.above } else { none },
     left: if @clash_left + @clash_both > 0 { neighbors.left } else { none },
   }
+}
+
+// A neighbor is blamed just if an option clashes with it.
+pub proof fn culprits_are_real(
+  puzzle: Puzzle,
+  layout: [Choice],
+  options: Options,
+  neighbors: Neighbors,
+) {
+  require counts(options, puzzle, layout, all_choices(puzzle)),
+    are_neighbors(puzzle, layout, neighbors)
+  claim are_culprits(puzzle, layout, options.culprits(neighbors))
 }
 
 // A retreat takes back the patch that was placed last.
@@ -45,7 +69,20 @@ pub spec fn replayed(steps: [Step]) -> [Choice] {
   if last.move is :place(choice) { before + [choice] } else { before[..max(before.size - 1, 0)] }
 }
 
+// Whether `step` says truly where the search stood, if `layout` was on the quilt before it.
+pub spec fn is_true_step(puzzle: Puzzle, layout: [Choice], step: Step) -> Bool {
+  step.square == layout.size
+    and step.square < puzzle.grid.squares()
+    and counts(step.options, puzzle, layout, all_choices(puzzle))
+    and (step.move is :place(_) or step.square > 0)
+}
+
+pub spec fn are_true_steps(puzzle: Puzzle, steps: [Step]) -> Bool {
+  every at, step in steps { is_true_step(puzzle, replayed(steps[..at]), step) }
+}
+
 pub fn solve(puzzle: Puzzle, limit: Size) -> Search {
+  claim are_true_steps(puzzle, result.steps)
   claim result.layout == replayed(result.steps)
   claim every taken in 0..=result.steps.size { is_legal(puzzle, replayed(result.steps[..taken])) }
   claim (result.outcome is :finished) == is_finished(puzzle, result.layout)
@@ -61,6 +98,7 @@ pub fn solve(puzzle: Puzzle, limit: Size) -> Search {
   var first_untried = 0  // The next square's options that rank below this have been dealt with.
   while layout.size < puzzle.grid.squares() {
     invariant steps.size <= limit and layout == replayed(steps)
+    invariant are_true_steps(puzzle, steps)
 
     // These two are why the quilt is right, and why giving up is justified.
     invariant is_legal(puzzle, layout) and marks_used(puzzle, layout, is_used)
@@ -103,7 +141,7 @@ fn next_fit(puzzle: Puzzle, layout: [Choice], is_used: [Bool], from: Int) -> Cho
   proved require from >= 0 and marks_used(puzzle, layout, is_used)
   claim match result {
     some(choice) =>
-      is_option(puzzle, layout, choice) and none_fit(puzzle, layout, from, rank(choice))
+      is_fitting(puzzle, layout, choice) and none_fit(puzzle, layout, from, rank(choice))
     none => none_fit(puzzle, layout, from, 4 * puzzle.patches.size)
   }
 
@@ -121,11 +159,28 @@ fn next_fit(puzzle: Puzzle, layout: [Choice], is_used: [Bool], from: Int) -> Cho
 }
 
 fn count_options(puzzle: Puzzle, layout: [Choice], is_used: [Bool]) -> Options {
+  proved require marks_used(puzzle, layout, is_used)
+  claim counts(result, puzzle, layout, all_choices(puzzle))
+
   neighbors = puzzle.next_neighbors(layout)
   var options = Options {}
   for index, patch in puzzle.patches {
-    if is_used[index] { continue }
+    invariant counts(options, puzzle, layout, all_choices(puzzle)[..4 * index])
+
+    if is_used[index] {
+      proof skipping_is_safe(options, puzzle, layout, 4 * index, 4 * index + 4)
+      continue
+    }
+
     for turn in 0..patch.turn_count() {
+      invariant counts(options, puzzle, layout, all_choices(puzzle)[..4 * index + turn])
+
+      spec choice = all_choices(puzzle)[4 * index + turn]
+      prove legal.is_option(puzzle, layout, choice)
+      prove legal.matches_above(puzzle, layout, layout.size, choice)
+        == (neighbors.above == patch.turned(turn).top)
+      prove legal.matches_left(puzzle, layout, layout.size, choice)
+        == (neighbors.left == patch.turned(turn).left)
       match neighbors.fit(patch.turned(turn)) {
         :fits => options.fit += 1
         :clashes_above => options.clash_above += 1
@@ -133,6 +188,8 @@ fn count_options(puzzle: Puzzle, layout: [Choice], is_used: [Bool]) -> Options {
         :clashes_both => options.clash_both += 1
       }
     }
+
+    proof skipping_is_safe(options, puzzle, layout, 4 * index + patch.turn_count(), 4 * index + 4)
   }
 
   options

@@ -8,18 +8,13 @@ spec fn marks_used(puzzle: Puzzle, layout: [Choice], is_used: [Bool]) -> Bool {
   }
 }
 
-// The search skips a turn that looks like an earlier one.
-spec fn is_new_look(puzzle: Puzzle, choice: Choice) -> Bool {
-  choice.patch < puzzle.patches.size and choice.turn < puzzle.patches[choice.patch].turn_count()
-}
-
-spec fn is_option(puzzle: Puzzle, layout: [Choice], choice: Choice) -> Bool {
+spec fn is_fitting(puzzle: Puzzle, layout: [Choice], choice: Choice) -> Bool {
   is_new_look(puzzle, choice) and may_place(puzzle, layout, layout.size, choice)
 }
 
 spec fn none_fit(puzzle: Puzzle, layout: [Choice], from: Int, to: Int) -> Bool {
   every choice: Choice {
-    if from <= rank(choice) < to { not is_option(puzzle, layout, choice) }
+    if from <= rank(choice) < to { not is_fitting(puzzle, layout, choice) }
   }
 }
 
@@ -78,4 +73,12 @@ proof fn nothing_is_left(puzzle: Puzzle, layout: [Choice], first_untried: Int) {
   prove every quilt: List<Choice> { not is_finished(puzzle, quilt) } by {
     if is_finished(puzzle, quilt) { any_quilt_gives_a_goal(puzzle, quilt) }
   }
+}
+
+// Choices that aren't options add nothing to the counts.
+proof fn skipping_is_safe(options: Options, puzzle: Puzzle, layout: [Choice], from: Int, to: Int) {
+  require 0 <= from <= to <= all_choices(puzzle).size
+  require counts(options, puzzle, layout, all_choices(puzzle)[..from])
+  require every at in from..to { not legal.is_option(puzzle, layout, all_choices(puzzle)[at]) }
+  claim counts(options, puzzle, layout, all_choices(puzzle)[..to])
 }
