@@ -49,6 +49,13 @@ pub spec fn is_finished(puzzle: Puzzle, layout: [Choice]) -> Bool {
   layout.size == puzzle.grid.columns * puzzle.grid.rows and is_legal(puzzle, layout)
 }
 
+// No finished quilt begins with `layout`.
+pub spec fn is_dead_end(puzzle: Puzzle, layout: [Choice]) -> Bool {
+  every quilt: List<Choice> {
+    if layout.is_prefix_of(quilt) { not is_finished(puzzle, quilt) }
+  }
+}
+
 spec fn look_alike(puzzle: Puzzle, a: Choice, b: Choice) -> Bool {
   fabric_at(puzzle, a, top) == fabric_at(puzzle, b, top)
     and fabric_at(puzzle, a, right) == fabric_at(puzzle, b, right)
@@ -88,6 +95,11 @@ pub spec fn all_choices(puzzle: Puzzle) -> [Choice] {
   claim every at, choice in result { choice.patch == at / 4 and choice.turn == at % 4 }
 
   range_list(0, 4 * puzzle.patches.size).map(at => Choice { patch: at / 4, turn: at % 4 })
+}
+
+// Those of `among` that are options for the next square, and clash with nothing.
+pub spec fn fitting(puzzle: Puzzle, layout: [Choice], among: [Choice]) -> [Choice] {
+  among.filter(choice => clashes_on(puzzle, layout, choice, false, false))
 }
 
 // Whether these are the fabrics that the next square's top and left sides would touch.

@@ -3,8 +3,8 @@
 part proofs/search
 
 import ./legal {
-  all_choices, are_culprits, are_neighbors, clashes_on, is_finished, is_legal, is_new_look,
-  may_place,
+  all_choices, are_culprits, are_neighbors, clashes_on, fitting, is_dead_end, is_finished, is_legal,
+  is_new_look, may_place,
 }
 import ./quilt { Choice, Neighbors, Puzzle }
 
@@ -69,6 +69,31 @@ pub spec fn replayed(steps: [Step]) -> [Choice] {
   if last.move is :place(choice) { before + [choice] } else { before[..max(before.size - 1, 0)] }
 }
 
+// What has been taken back from `square` since the square before it was last filled.
+pub spec fn taken_back(steps: [Step], square: Int) -> [Choice] {
+  last = steps.last() else return []
+  earlier = steps[..steps.size - 1]
+  layout = replayed(earlier)
+  if last.move is :place(_) and layout.size + 1 == square { return [] }
+  if last.move is :retreat and layout.size == square + 1 and square >= 0 {
+    return taken_back(earlier, square) + [layout[square]]
+  }
+
+  taken_back(earlier, square)
+}
+
+// Whether `move` is the right one after the `earlier` steps. A placement is the next option that
+// fits. A retreat comes when all of those have been tried, and no quilt is lost by it.
+pub spec fn is_due(puzzle: Puzzle, earlier: [Step], move: Move) -> Bool {
+  layout = replayed(earlier)
+  tried = taken_back(earlier, layout.size)
+  match move {
+    :place(choice) => (tried + [choice]).is_prefix_of(fitting(puzzle, layout, all_choices(puzzle)))
+    :retreat =>
+      tried == fitting(puzzle, layout, all_choices(puzzle)) and is_dead_end(puzzle, layout)
+  }
+}
+
 // Whether `step` says truly where the search stood, if `layout` was on the quilt before it.
 pub spec fn is_true_step(puzzle: Puzzle, layout: [Choice], step: Step) -> Bool {
   step.square == layout.size
@@ -81,8 +106,13 @@ pub spec fn are_true_steps(puzzle: Puzzle, steps: [Step]) -> Bool {
   every at, step in steps { is_true_step(puzzle, replayed(steps[..at]), step) }
 }
 
+pub spec fn are_due(puzzle: Puzzle, steps: [Step]) -> Bool {
+  every at, step in steps { is_due(puzzle, steps[..at], step.move) }
+}
+
 pub fn solve(puzzle: Puzzle, limit: Size) -> Search {
   claim are_true_steps(puzzle, result.steps)
+  claim are_due(puzzle, result.steps)
   claim result.layout == replayed(result.steps)
   claim every taken in 0..=result.steps.size { is_legal(puzzle, replayed(result.steps[..taken])) }
   claim (result.outcome is :finished) == is_finished(puzzle, result.layout)
@@ -98,7 +128,8 @@ pub fn solve(puzzle: Puzzle, limit: Size) -> Search {
   var first_untried = 0  // The next square's options that rank below this have been dealt with.
   while layout.size < puzzle.grid.squares() {
     invariant steps.size <= limit and layout == replayed(steps)
-    invariant are_true_steps(puzzle, steps)
+    invariant are_true_steps(puzzle, steps) and are_due(puzzle, steps)
+    invariant has_tried_in_order(puzzle, steps, first_untried)
 
     // These two are why the quilt is right, and why giving up is justified.
     invariant is_legal(puzzle, layout) and marks_used(puzzle, layout, is_used)
@@ -117,13 +148,17 @@ pub fn solve(puzzle: Puzzle, limit: Size) -> Search {
     square = layout.size
     options = count_options(puzzle, layout, is_used)
     if next is some(choice) {
-      steps.push(Step { move: :place(choice), square, options })
+      step = Step { move: :place(choice), square, options }
+      proof placing_is_due(puzzle, steps, first_untried, step, choice)
+      steps.push(step)
       layout.push(choice)
       is_used[choice.patch] = true
       first_untried = 0
     } else {
+      step = Step { move: :retreat, square, options }
       proof retreating_is_safe(puzzle, layout, first_untried)
-      steps.push(Step { move: :retreat, square, options })
+      proof retreating_is_due(puzzle, steps, first_untried, step)
+      steps.push(step)
       undone = layout.remove(square - 1)
       is_used[undone.patch] = false
       first_untried = rank(undone) + 1
@@ -140,8 +175,9 @@ fn rank(choice: Choice) -> Int { 4 * choice.patch + choice.turn }
 fn next_fit(puzzle: Puzzle, layout: [Choice], is_used: [Bool], from: Int) -> Choice? {
   proved require from >= 0 and marks_used(puzzle, layout, is_used)
   claim match result {
-    some(choice) =>
-      is_fitting(puzzle, layout, choice) and none_fit(puzzle, layout, from, rank(choice))
+    some(choice) => from <= rank(choice)
+      and is_fitting(puzzle, layout, choice)
+      and none_fit(puzzle, layout, from, rank(choice))
     none => none_fit(puzzle, layout, from, 4 * puzzle.patches.size)
   }
 
