@@ -4,7 +4,10 @@
 // ends that were tried one after another on the same square. Each run starts as one summary.
 // Opening a run shows its first placement and that placement's retreat, and leaves up to two
 // smaller runs: the one inside that dead end, and the one after it.
-import ./search { Step }
+part proofs/condense
+
+import ./quilt { Puzzle }
+import ./search { Step, are_true_steps, replayed }
 
 // Time is counted in beats. A summary mustn't take longer than a placement and its retreat, or
 // condensing could lengthen the animation.
@@ -30,8 +33,10 @@ pub fn total_beats(scenes: [Scene]) -> Int { scenes.sum(scene => scene.kind.beat
 // Shows as much as fits in `beats`. The placements that were never taken back are always shown, so
 // the result is longer if there's no room even for those and the summaries between them.
 pub fn plan(steps: [Step], beats: Int) -> List<Scene> {
+  proved require are_consecutive(steps)
   claim result.sum(scene => scene.shown()) + result.sum(scene => scene.summarized()) == steps.size
   claim covers(result, steps.size)
+  claim every scene in result { suits(scene, steps) }
 
   var outline = Outline { steps, runs: find_runs(steps), is_open: List.filled(steps.size, false) }
   var spare = beats - total_beats(outline.scenes())
@@ -57,24 +62,57 @@ pub spec fn covers(scenes: [Scene], step_count: Int) -> Bool {
     }
 }
 
+// The first empty square after a step.
+pub spec fn square_after(step: Step) -> Int {
+  if step.move is :retreat { step.square - 1 } else { step.square + 1 }
+}
+
+// Each step starts where the one before it ended.
+pub spec fn are_consecutive(steps: [Step]) -> Bool {
+  every at in 1..steps.size { steps[at].square == square_after(steps[at - 1]) }
+}
+
+// Whether the steps in from..to are one or more whole dead ends on the same square. They end on the
+// square where they began, and never take back a patch that was there before them.
+pub spec fn are_dead_ends(steps: [Step], from: Int, to: Int) -> Bool {
+  0 <= from < to <= steps.size
+    and square_after(steps[to - 1]) == steps[from].square
+    and every at in from..to { square_after(steps[at]) >= steps[from].square }
+}
+
+// Skipping whole dead ends hides no change to the quilt.
+pub proof fn dead_ends_change_nothing(puzzle: Puzzle, steps: [Step], from: Int, to: Int) {
+  require are_true_steps(puzzle, steps), are_dead_ends(steps, from, to)
+  claim replayed(steps[..to]) == replayed(steps[..from])
+  claim every at in from..=to { replayed(steps[..from]).is_prefix_of(replayed(steps[..at])) }
+
+  prove every at in from..=to { replayed(steps[..from]).is_prefix_of(replayed(steps[..at])) } by {
+    keeps_what_was_there(puzzle, steps, from, at)
+  }
+}
+
+// Whether the scene's steps are of the kind that it says.
+pub spec fn suits(scene: Scene, steps: [Step]) -> Bool {
+  scene.from < steps.size and match scene.kind {
+    :placement => steps[scene.from].move is :place(_)
+    :retreat => steps[scene.from].move is :retreat
+    :summary => are_dead_ends(steps, scene.from, scene.to)
+  }
+}
+
 // The run that starts at some step. `retreat` is the step that ends its first dead end, and `end`
 // is just after its last.
 data Run { retreat: Size, end: Size }
 
-spec fn are_in_bounds(runs: [Run?], step_count: Int) -> Bool {
-  runs.size == step_count and every start, entry in runs {
-    if entry is some(run) { start < run.end <= step_count }
-  }
-}
-
 // Returns the run that starts at each step, for the placements that were taken back.
 fn find_runs(steps: [Step]) -> List<Run?> {
-  claim are_in_bounds(result, steps.size)
+  proved require are_consecutive(steps)
+  claim are_runs_of(result, steps)
 
   var runs = List<Run?>.filled(steps.size, none)
   var retreats = List<Size>()
   for at, step in reverse steps {
-    invariant every retreat in retreats { at <= retreat < steps.size }
+    invariant are_runs_of(runs, steps) and are_unmatched(retreats, steps, at)
 
     if step.move is :retreat {
       retreats.push(at)
@@ -89,11 +127,12 @@ fn find_runs(steps: [Step]) -> List<Run?> {
 }
 
 type Outline { steps: [Step], runs: List<Run?>, is_open: List<Bool> }
-  claim are_in_bounds(@runs, @steps.size)
+  claim are_runs_of(@runs, @steps)
 
 fn Outline.scenes(self) -> List<Scene> {
   claim result.sum(scene => scene.shown()) + result.sum(scene => scene.summarized()) == @steps.size
   claim covers(result, @steps.size)
+  claim every scene in result { suits(scene, @steps) }
 
   var scenes = List<Scene>(), from = 0
   while from < @steps.size {

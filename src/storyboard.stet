@@ -2,7 +2,7 @@
 import ./condense { Scene }
 import ./digest { Digest }
 import ./quilt { Choice, Neighbors, Puzzle }
-import ./search { Options, Outcome, Search }
+import ./search { Options, Outcome, Search, are_true_steps }
 
 const opening_beats = 2
 const ending_beats = 3
@@ -52,6 +52,7 @@ pub data Storyboard {
 // they're slower if the whole search fits, and faster if its surviving path doesn't.
 pub fn make(puzzle: Puzzle, search: Search, running_time: Duration, pace: Duration) -> Storyboard {
   require pace > 0s
+  proved require are_true_steps(puzzle, search.steps)
   claim result.tally.shown + result.tally.summarized == search.steps.size
 
   scenes = condense.plan(search.steps, running_time / pace - opening_beats - ending_beats)
