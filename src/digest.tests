@@ -5,7 +5,7 @@ import ./search
 test "a digest names the branches, and the fabric that blocked them" {
   puzzle = samples.two_retreats()
   var layout = List<Choice>()
-  found = digest(puzzle, edit layout, search.solve(puzzle, 4).steps)
+  found = digest(puzzle, edit layout, search.solve(puzzle, 4).steps, 0, 4)
   first = Choice { patch: 0, turn: 0 }
   expect found.branches == [first, Choice { patch: 0, turn: 1 }]
   expect (found.steps, found.deepest, found.nothing_fit, found.all_failed) == (4, 0, 2, 0)
@@ -33,7 +33,7 @@ test "a digest explains every retreat, and its snag is the commonest" (seed: u64
       step.apply(edit replay)
     }
 
-    found = digest(puzzle, edit layout, inside)
+    found = digest(puzzle, edit layout, steps, scene.from, scene.to)
     snag = found.commonest
     expect layout == replay
     expect found.nothing_fit == stuck_at.size
@@ -50,7 +50,7 @@ test "a digest explains every retreat, and its snag is the commonest" (seed: u64
 test "a neighbor that nothing clashed with isn't blamed" {
   puzzle = samples.puzzle(2, 2, "a b c d\ne e red e\ngold gold gold gold\nred red red red")
   var layout = List.filled_by(2, patch => Choice { patch, turn: 0 })
-  found = digest(puzzle, edit layout, search.solve(puzzle, 4).steps[2..])
+  found = digest(puzzle, edit layout, search.solve(puzzle, 4).steps, 2, 4)
   expect found.commonest.square == 3
   expect found.commonest.culprits == Neighbors { above: puzzle.patches[3].top, left: none }
 }

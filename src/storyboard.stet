@@ -2,7 +2,7 @@
 import ./condense { Scene }
 import ./digest { Digest }
 import ./quilt { Choice, Neighbors, Puzzle }
-import ./search { Options, Outcome, Search, are_true_steps }
+import ./search { Options, Outcome, Search, are_true_steps, replayed }
 
 const opening_beats = 2
 const ending_beats = 3
@@ -60,6 +60,7 @@ pub fn make(puzzle: Puzzle, search: Search, running_time: Duration, pace: Durati
   var reel = Reel { running_time, total_beats }
   reel.shoot(puzzle, :opening, opening_beats)
   for at, scene in scenes {
+    invariant reel.layout == replayed(search.steps[..if at == 0 { 0 } else { scenes[at - 1].to }])
     invariant reel.tally.shown == scenes[..at].sum(done => done.shown())
     invariant reel.tally.summarized == scenes[..at].sum(done => done.summarized())
 
@@ -104,6 +105,10 @@ type Reel {
 }
 
 fn Reel.play(edit self, puzzle: Puzzle, search: Search, scene: Scene) {
+  proved require are_true_steps(puzzle, search.steps) and condense.suits(scene, search.steps)
+  proved require scene.kind is :summary or scene.to == scene.from + 1
+  proved require @layout == replayed(search.steps[..scene.from])
+  claim @layout == replayed(search.steps[..scene.to])
   claim if succeeds { @tally.shown == old @tally.shown + scene.shown() }
   claim if succeeds {
     @tally.summarized == old @tally.summarized + scene.summarized()
@@ -114,7 +119,8 @@ fn Reel.play(edit self, puzzle: Puzzle, search: Search, scene: Scene) {
   square = @layout.size
   step = search.steps[scene.from]
   if scene.kind is :summary {
-    found = digest.digest(puzzle, edit @layout, search.steps[scene.from..scene.to])
+    proof condense.dead_ends_change_nothing(puzzle, search.steps, scene.from, scene.to)
+    found = digest.digest(puzzle, edit @layout, search.steps, scene.from, scene.to)
     @shoot(puzzle, :summary(found), scene.kind.beats)
     @failed[square].extend(found.branches)
     return
