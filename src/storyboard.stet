@@ -1,8 +1,11 @@
 // Turns a search into timed shots, each with all the facts that its picture and caption need.
+part proofs/storyboard
+
 import ./condense { Scene }
 import ./digest { Digest }
 import ./quilt { Choice, Neighbors, Puzzle }
-import ./search { Options, Outcome, Search, are_true_steps, replayed }
+import ./search { Options, Outcome, Search, Step, are_true_steps, replayed, taken_back }
+import ./story { are_true_shots, is_true_shot, shown_quilt, tally_after, total }
 
 const opening_beats = 2
 const ending_beats = 3
@@ -54,20 +57,27 @@ pub fn make(puzzle: Puzzle, search: Search, running_time: Duration, pace: Durati
   require pace > 0s
   proved require are_true_steps(puzzle, search.steps)
   claim result.tally.shown + result.tally.summarized == search.steps.size
+  claim are_true_shots(puzzle, search, result.shots)
+  claim result.shots.last() is some(last)
+    and last.event == :ending(search.outcome)
+    and last.tally == result.tally
+  claim shown_quilt(result.shots) == replayed(search.steps)
 
   scenes = condense.plan(search.steps, running_time / pace - opening_beats - ending_beats)
   total_beats = opening_beats + condense.total_beats(scenes) + ending_beats
   var reel = Reel { running_time, total_beats }
   reel.shoot(puzzle, :opening, opening_beats)
+  proof one_more_shot(puzzle, search, [], reel.shots[0])
   for at, scene in scenes {
-    invariant reel.layout == replayed(search.steps[..if at == 0 { 0 } else { scenes[at - 1].to }])
-    invariant reel.tally.shown == scenes[..at].sum(done => done.shown())
-    invariant reel.tally.summarized == scenes[..at].sum(done => done.summarized())
+    invariant is_in_step(reel, puzzle, search)
+    invariant total(reel.tally) == if at == 0 { 0 } else { scenes[at - 1].to }
 
     reel.play(puzzle, search, scene)
   }
 
+  spec earlier = reel.shots
   reel.shoot(puzzle, :ending(search.outcome), ending_beats)
+  proof one_more_shot(puzzle, search, earlier, reel.shots[earlier.size])
   Storyboard {
     shots: reel.shots,
     tally: reel.tally,
@@ -107,22 +117,26 @@ type Reel {
 fn Reel.play(edit self, puzzle: Puzzle, search: Search, scene: Scene) {
   proved require are_true_steps(puzzle, search.steps) and condense.suits(scene, search.steps)
   proved require scene.kind is :summary or scene.to == scene.from + 1
-  proved require @layout == replayed(search.steps[..scene.from])
-  claim @layout == replayed(search.steps[..scene.to])
-  claim if succeeds { @tally.shown == old @tally.shown + scene.shown() }
-  claim if succeeds {
-    @tally.summarized == old @tally.summarized + scene.summarized()
-  }
+  proved require is_in_step(self, puzzle, search) and total(@tally) == scene.from
+  claim is_in_step(self, puzzle, search) and total(@tally) == scene.to
 
+  spec earlier = @shots
   @tally.shown += scene.shown()
   @tally.summarized += scene.summarized()
   square = @layout.size
   step = search.steps[scene.from]
   if scene.kind is :summary {
     proof condense.dead_ends_change_nothing(puzzle, search.steps, scene.from, scene.to)
+    prove every filled in 0..square {
+      taken_back(search.steps[..scene.to], filled) == taken_back(search.steps[..scene.from], filled)
+    } by {
+      earlier_squares_are_left_alone(puzzle, search.steps, scene.from, scene.to, filled)
+    }
+
     found = digest.digest(puzzle, edit @layout, search.steps, scene.from, scene.to)
     @shoot(puzzle, :summary(found), scene.kind.beats)
     @failed[square].extend(found.branches)
+    proof one_more_shot(puzzle, search, earlier, @shots[earlier.size])
     return
   }
 
@@ -137,6 +151,7 @@ fn Reel.play(edit self, puzzle: Puzzle, search: Search, scene: Scene) {
   }
 
   step.apply(edit @layout)
+  proof one_more_shot(puzzle, search, earlier, @shots[earlier.size])
 }
 
 fn Reel.shoot(edit self, puzzle: Puzzle, take event: Event, beats: Int) {

@@ -1,0 +1,59 @@
+// What makes a storyboard a true account of a search. Only claims use this.
+import ./condense { are_dead_ends }
+import ./digest { is_digest_of }
+import ./legal { are_neighbors }
+import ./quilt { Choice, Puzzle }
+import ./search { Search, replayed, taken_back }
+import ./storyboard { Shot, Tally }
+
+// The quilt that someone would have if they followed the placements and retreats that are shown.
+pub spec fn shown_quilt(shots: [Shot]) -> [Choice] {
+  last = shots.last() else return []
+  before = shown_quilt(shots[..shots.size - 1])
+  match last.event {
+    :placement(choice, _) => before + [choice]
+    :retreat(_, _) => before[..max(before.size - 1, 0)]
+    :opening | :summary(_) | :ending(_) => before
+  }
+}
+
+// The count on screen after these shots.
+pub spec fn tally_after(shots: [Shot]) -> Tally {
+  last = shots.last() else return Tally { shown: 0, summarized: 0 }
+  last.tally
+}
+
+pub spec fn total(tally: Tally) -> Int { tally.shown + tally.summarized }
+
+// Whether `shot` is true of the steps that it adds to the count, which was at `before`.
+pub spec fn is_true_shot(puzzle: Puzzle, search: Search, before: Tally, shot: Shot) -> Bool {
+  (steps, from, to) = (search.steps, total(before), total(shot.tally))
+  if not 0 <= from <= to <= steps.size { return false }
+  layout = replayed(steps[..from])
+  is_one_shown = to == from + 1 and shot.tally.shown == before.shown + 1
+  shot.square == layout.size
+    and are_neighbors(puzzle, layout, shot.neighbors)
+    and shot.failed == taken_back(steps[..from], layout.size)
+    and match shot.event {
+      :opening => shot.tally == before and from == 0
+      :placement(choice, options) =>
+        is_one_shown and steps[from].move == :place(choice) and steps[from].options == options
+      :retreat(undone, options) => is_one_shown
+        and steps[from].move is :retreat
+        and steps[from].options == options
+        and layout.last() == undone
+      :summary(found) => shot.tally.shown == before.shown
+        and are_dead_ends(steps, from, to)
+        and is_digest_of(found, puzzle, steps, from, to)
+      :ending(outcome) => shot.tally == before and to == steps.size and outcome == search.outcome
+    }
+}
+
+// Whether each shot is true, and leaves the quilt that the solver had after the steps counted so
+// far.
+pub spec fn are_true_shots(puzzle: Puzzle, search: Search, shots: [Shot]) -> Bool {
+  every at, shot in shots {
+    is_true_shot(puzzle, search, tally_after(shots[..at]), shot)
+      and shown_quilt(shots[..at + 1]) == replayed(search.steps[..total(shot.tally)])
+  }
+}
