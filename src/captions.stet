@@ -7,6 +7,10 @@ import ./storyboard { Shot, Tally }
 pub data Caption { headline: Text, detail: Text }
 
 pub fn caption(puzzle: Puzzle, shot: Shot) -> Caption {
+  claim (result.headline == "No layout exists.") == (shot.event is :ending(:impossible))
+  claim result.headline.starts_with("Undecided") == (shot.event is :ending(:limit_reached))
+  claim result.headline.starts_with("Finished") == (shot.event is :ending(:finished))
+
   match shot.event {
     :opening => Caption {
       headline: "Fill the grid so that no matching fabrics touch.",

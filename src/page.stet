@@ -5,6 +5,7 @@ import ./captions
 import ./fabrics
 import ./motion
 import ./quilt { Puzzle }
+import ./story
 import ./storyboard { Event, Shot, Span, Storyboard }
 import ./svg { Area, Font, Point }
 import ./tray { Tray }
@@ -19,6 +20,9 @@ const tray_area = Area { x: 24.0, y: 612.0, width: 1232.0, height: 156.0 }
 const timeline_area = Area { x: 24.0, y: 780.0, width: 1232.0, height: 6.0 }
 
 pub fn draw(puzzle: Puzzle, board: Storyboard) -> Text {
+  // No caller can have anything drawn that isn't so.
+  proved require story.is_honest(puzzle, board.shots)
+
   title = "Watching a search backtrack"
   options = Tray.new(puzzle.patches.size, tray_area)
   parts: List<Html> = [

@@ -110,16 +110,21 @@ pub spec fn are_due(puzzle: Puzzle, steps: [Step]) -> Bool {
   every at, step in steps { is_due(puzzle, steps[..at], step.move) }
 }
 
-pub fn solve(puzzle: Puzzle, limit: Size) -> Search {
-  claim are_true_steps(puzzle, result.steps)
-  claim are_due(puzzle, result.steps)
-  claim result.layout == replayed(result.steps)
-  claim every taken in 0..=result.steps.size { is_legal(puzzle, replayed(result.steps[..taken])) }
-  claim (result.outcome is :finished) == is_finished(puzzle, result.layout)
-  claim if result.outcome is :impossible {
-    every layout: List<Choice> { not is_finished(puzzle, layout) }
-  }
+// Whether `search` is a true record, with a legal quilt after every step and the right outcome.
+pub spec fn is_search_of(puzzle: Puzzle, search: Search) -> Bool {
+  steps = search.steps
+  are_true_steps(puzzle, steps)
+    and are_due(puzzle, steps)
+    and search.layout == replayed(steps)
+    and (every taken in 0..=steps.size { is_legal(puzzle, replayed(steps[..taken])) })
+    and (search.outcome is :finished) == is_finished(puzzle, search.layout)
+    and if search.outcome is :impossible {
+      every layout: List<Choice> { not is_finished(puzzle, layout) }
+    }
+}
 
+pub fn solve(puzzle: Puzzle, limit: Size) -> Search {
+  claim is_search_of(puzzle, result)
   claim result.steps.size <= limit
   claim if result.outcome is :limit_reached { result.steps.size == limit }
 

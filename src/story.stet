@@ -1,9 +1,11 @@
 // What makes a storyboard a true account of a search. Only claims use this.
 import ./condense { are_dead_ends }
-import ./digest { is_digest_of }
-import ./legal { are_neighbors }
+import ./digest { Digest, is_digest_of }
+import ./legal {
+  all_choices, are_culprits, are_neighbors, fitting, is_dead_end, is_finished, is_legal,
+}
 import ./quilt { Choice, Puzzle }
-import ./search { Search, replayed, taken_back }
+import ./search { Search, counts, replayed, taken_back }
 import ./storyboard { Shot, Tally }
 
 // The quilt that someone would have if they followed the placements and retreats that are shown.
@@ -56,4 +58,42 @@ pub spec fn are_true_shots(puzzle: Puzzle, search: Search, shots: [Shot]) -> Boo
     is_true_shot(puzzle, search, tally_after(shots[..at]), shot)
       and shown_quilt(shots[..at + 1]) == replayed(search.steps[..total(shot.tally)])
   }
+}
+
+// Whether a student could believe `shot`, with `quilt` on screen as it begins. This speaks only of
+// the puzzle, so it doesn't matter how the search was done.
+pub spec fn is_honest_shot(puzzle: Puzzle, quilt: [Choice], shot: Shot) -> Bool {
+  is_legal(puzzle, quilt)
+    and shot.square == quilt.size
+    and are_neighbors(puzzle, quilt, shot.neighbors)
+    and (every choice in shot.failed { is_dead_end(puzzle, quilt + [choice]) })
+    and match shot.event {
+      :opening => quilt.is_empty()
+      :placement(choice, options) => counts(options, puzzle, quilt, all_choices(puzzle))
+        and is_legal(puzzle, quilt + [choice])
+        and (shot.failed + [choice]).is_prefix_of(fitting(puzzle, quilt, all_choices(puzzle)))
+      :retreat(undone, options) => counts(options, puzzle, quilt, all_choices(puzzle))
+        and quilt.last() == undone
+        and shot.failed == fitting(puzzle, quilt, all_choices(puzzle))
+        and is_dead_end(puzzle, quilt)
+      :summary(found) => is_honest_summary(puzzle, quilt, found)
+      :ending(:finished) => is_finished(puzzle, quilt)
+      :ending(:impossible) => every layout: List<Choice> { not is_finished(puzzle, layout) }
+      :ending(:limit_reached) => not is_finished(puzzle, quilt)
+    }
+}
+
+// Nothing that's skipped leads to a quilt, the faded patches keep the rules, and the snag is real.
+pub spec fn is_honest_summary(puzzle: Puzzle, quilt: [Choice], found: Digest) -> Bool {
+  stuck = quilt + found.commonest.example
+  (every choice in found.branches { is_dead_end(puzzle, quilt + [choice]) })
+    and (every glimpse in found.glimpses { is_legal(puzzle, quilt + glimpse) })
+    and is_legal(puzzle, stuck)
+    and stuck.size == found.commonest.square
+    and fitting(puzzle, stuck, all_choices(puzzle)).is_empty()
+    and are_culprits(puzzle, stuck, found.commonest.culprits)
+}
+
+pub spec fn is_honest(puzzle: Puzzle, shots: [Shot]) -> Bool {
+  every at, shot in shots { is_honest_shot(puzzle, shown_quilt(shots[..at]), shot) }
 }

@@ -3,9 +3,12 @@ part proofs/storyboard
 
 import ./condense { Scene }
 import ./digest { Digest }
+import ./legal { is_dead_end }
 import ./quilt { Choice, Neighbors, Puzzle }
-import ./search { Options, Outcome, Search, Step, are_true_steps, replayed, taken_back }
-import ./story { are_true_shots, is_true_shot, shown_quilt, tally_after, total }
+import ./search {
+  Options, Outcome, Search, Step, are_due, are_true_steps, is_search_of, replayed, taken_back,
+}
+import ./story { are_true_shots, is_honest, is_true_shot, shown_quilt, tally_after, total }
 
 const opening_beats = 2
 const ending_beats = 3
@@ -55,13 +58,14 @@ pub data Storyboard {
 // they're slower if the whole search fits, and faster if its surviving path doesn't.
 pub fn make(puzzle: Puzzle, search: Search, running_time: Duration, pace: Duration) -> Storyboard {
   require pace > 0s
-  proved require are_true_steps(puzzle, search.steps)
+  proved require is_search_of(puzzle, search)
   claim result.tally.shown + result.tally.summarized == search.steps.size
   claim are_true_shots(puzzle, search, result.shots)
   claim result.shots.last() is some(last)
     and last.event == :ending(search.outcome)
     and last.tally == result.tally
-  claim shown_quilt(result.shots) == replayed(search.steps)
+  claim shown_quilt(result.shots) == search.layout
+  claim is_honest(puzzle, result.shots)
 
   scenes = condense.plan(search.steps, running_time / pace - opening_beats - ending_beats)
   total_beats = opening_beats + condense.total_beats(scenes) + ending_beats
@@ -78,6 +82,7 @@ pub fn make(puzzle: Puzzle, search: Search, running_time: Duration, pace: Durati
   spec earlier = reel.shots
   reel.shoot(puzzle, :ending(search.outcome), ending_beats)
   proof one_more_shot(puzzle, search, earlier, reel.shots[earlier.size])
+  proof true_shots_are_honest(puzzle, search, reel.shots)
   Storyboard {
     shots: reel.shots,
     tally: reel.tally,

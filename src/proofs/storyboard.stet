@@ -42,3 +42,54 @@ proof fn earlier_squares_are_left_alone(
     earlier_squares_are_left_alone(puzzle, steps, from, to - 1, square)
   }
 }
+
+// A patch is only taken back from a dead end.
+proof fn what_was_taken_back_is_dead(puzzle: Puzzle, steps: [Step], taken: Int, square: Int) {
+  require are_due(puzzle, steps),
+    0 <= taken <= steps.size,
+    0 <= square <= replayed(steps[..taken]).size
+  claim every choice in taken_back(steps[..taken], square) {
+    is_dead_end(puzzle, replayed(steps[..taken])[..square] + [choice])
+  }
+
+  if taken > 0 and square <= replayed(steps[..taken - 1]).size {
+    what_was_taken_back_is_dead(puzzle, steps, taken - 1, square)
+  }
+}
+
+proof fn a_true_summary_is_honest(
+  puzzle: Puzzle,
+  search: Search,
+  found: Digest,
+  from: Int,
+  to: Int,
+) {
+  require is_search_of(puzzle, search), condense.are_dead_ends(search.steps, from, to)
+  require digest.is_digest_of(found, puzzle, search.steps, from, to)
+  claim story.is_honest_summary(puzzle, replayed(search.steps[..from]), found)
+
+  condense.dead_ends_change_nothing(puzzle, search.steps, from, to)
+  what_was_taken_back_is_dead(puzzle, search.steps, to, search.steps[from].square)
+}
+
+proof fn a_true_shot_is_honest(puzzle: Puzzle, search: Search, before: Tally, shot: Shot) {
+  require is_search_of(puzzle, search), is_true_shot(puzzle, search, before, shot)
+  claim story.is_honest_shot(puzzle, replayed(search.steps[..total(before)]), shot)
+
+  what_was_taken_back_is_dead(puzzle, search.steps, total(before), shot.square)
+  if shot.event is :summary(found) {
+    a_true_summary_is_honest(puzzle, search, found, total(before), total(shot.tally))
+  }
+}
+
+proof fn true_shots_are_honest(puzzle: Puzzle, search: Search, shots: [Shot]) {
+  require is_search_of(puzzle, search), are_true_shots(puzzle, search, shots)
+  claim is_honest(puzzle, shots)
+
+  prove every at in 0..shots.size {
+    story.is_honest_shot(puzzle, shown_quilt(shots[..at]), shots[at])
+  } by {
+    prove shown_quilt(shots[..at]) == replayed(search.steps[..total(tally_after(shots[..at]))])
+    a_true_shot_is_honest(puzzle, search, tally_after(shots[..at]), shots[at])
+  }
+}
