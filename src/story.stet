@@ -97,3 +97,12 @@ pub spec fn is_honest_summary(puzzle: Puzzle, quilt: [Choice], found: Digest) ->
 pub spec fn is_honest(puzzle: Puzzle, shots: [Shot]) -> Bool {
   every at, shot in shots { is_honest_shot(puzzle, shown_quilt(shots[..at]), shot) }
 }
+
+// The shots follow one another with no gap, from the start until `end`.
+pub spec fn run_until(shots: [Shot], end: Duration) -> Bool {
+  last = shots.last() else return end == 0s
+  shots[0].span.start == 0s
+    and last.span.end == end
+    and (every shot in shots { shot.span.start <= shot.span.end })
+    and every at in 1..shots.size { shots[at].span.start == shots[at - 1].span.end }
+}

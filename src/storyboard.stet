@@ -8,7 +8,9 @@ import ./quilt { Choice, Neighbors, Puzzle }
 import ./search {
   Options, Outcome, Search, Step, are_due, are_true_steps, is_search_of, replayed, taken_back,
 }
-import ./story { are_true_shots, is_honest, is_true_shot, shown_quilt, tally_after, total }
+import ./story {
+  are_true_shots, is_honest, is_true_shot, run_until, shown_quilt, tally_after, total,
+}
 
 const opening_beats = 2
 const ending_beats = 3
@@ -57,7 +59,7 @@ pub data Storyboard {
 // `pace` is the least time that a placement should get. The shots always fill `running_time`, so
 // they're slower if the whole search fits, and faster if its surviving path doesn't.
 pub fn make(puzzle: Puzzle, search: Search, running_time: Duration, pace: Duration) -> Storyboard {
-  require pace > 0s
+  require pace > 0s, running_time > 0s
   proved require is_search_of(puzzle, search)
   claim result.tally.shown + result.tally.summarized == search.steps.size
   claim are_true_shots(puzzle, search, result.shots)
@@ -66,6 +68,7 @@ pub fn make(puzzle: Puzzle, search: Search, running_time: Duration, pace: Durati
     and last.tally == result.tally
   claim shown_quilt(result.shots) == search.layout
   claim is_honest(puzzle, result.shots)
+  claim run_until(result.shots, running_time) and result.running_time == running_time
 
   scenes = condense.plan(search.steps, running_time / pace - opening_beats - ending_beats)
   total_beats = opening_beats + condense.total_beats(scenes) + ending_beats
@@ -74,6 +77,9 @@ pub fn make(puzzle: Puzzle, search: Search, running_time: Duration, pace: Durati
   proof one_more_shot(puzzle, search, [], reel.shots[0])
   for at, scene in scenes {
     invariant is_in_step(reel, puzzle, search)
+    invariant reel.running_time == running_time and reel.total_beats == total_beats
+    invariant is_on_time(reel)
+      and reel.beats == opening_beats + scenes[..at].sum(done => done.kind.beats)
     invariant total(reel.tally) == if at == 0 { 0 } else { scenes[at - 1].to }
 
     reel.play(puzzle, search, scene)
@@ -124,6 +130,8 @@ fn Reel.play(edit self, puzzle: Puzzle, search: Search, scene: Scene) {
   proved require scene.kind is :summary or scene.to == scene.from + 1
   proved require is_in_step(self, puzzle, search) and total(@tally) == scene.from
   claim is_in_step(self, puzzle, search) and total(@tally) == scene.to
+  proved require is_on_time(self) and @beats + scene.kind.beats <= @total_beats
+  claim is_on_time(self) and @beats == old @beats + scene.kind.beats
 
   spec earlier = @shots
   @tally.shown += scene.shown()

@@ -93,3 +93,11 @@ proof fn true_shots_are_honest(puzzle: Puzzle, search: Search, shots: [Shot]) {
     a_true_shot_is_honest(puzzle, search, tally_after(shots[..at]), shots[at])
   }
 }
+
+// The shots so far have had their beats' share of the running time.
+spec fn is_on_time(reel: Reel) -> Bool {
+  reel.running_time > 0s
+    and 0 <= reel.beats <= reel.total_beats
+    and reel.total_beats > 0
+    and run_until(reel.shots, share(reel.running_time, reel.beats, reel.total_beats))
+}
