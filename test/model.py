@@ -1,0 +1,43 @@
+"""A plain search, written from the spec, for animation.py to compare the SVG with."""
+
+TOP, RIGHT, BOTTOM, LEFT = range(4)
+
+
+def turned(sides, turn):
+    return tuple(sides[(side - turn) % 4] for side in range(4))
+
+
+def options(patches, columns, layout):
+    """Maps each option for the next square to the sides on which it clashes."""
+    faces = [turned(patches[patch], turn) for patch, turn in layout]
+    square, found = len(layout), {}
+    for patch in sorted(set(range(len(patches))) - {patch for patch, _ in layout}):
+        for turn in range(4):
+            face = turned(patches[patch], turn)
+            if any(face == turned(patches[patch], earlier) for earlier in range(turn)):
+                continue
+            found[patch, turn] = set()
+            if square >= columns and faces[square - columns][BOTTOM] == face[TOP]:
+                found[patch, turn].add(TOP)
+            if square % columns and faces[square - 1][RIGHT] == face[LEFT]:
+                found[patch, turn].add(LEFT)
+    return found
+
+
+def search(patches, columns, rows, limit):
+    """Returns how the search ends, and the layout after each number of steps."""
+    history = [[]]
+
+    def fill(layout):
+        if len(layout) == columns * rows or len(history) > limit + 1:
+            return True
+        for choice, clashes in options(patches, columns, layout).items():
+            if not clashes:
+                history.append(layout + [choice])
+                if fill(history[-1]):
+                    return True
+                history.append(layout)
+        return False
+
+    ending = "Finished" if fill([]) else "No layout exists"
+    return ("Undecided" if len(history) > limit + 1 else ending), history[: limit + 1]

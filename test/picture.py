@@ -1,0 +1,156 @@
+"""Reads an animated SVG as a flat list of shapes, each with its place and its time on screen."""
+import math
+import re
+import xml.etree.ElementTree as ET
+from dataclasses import dataclass, replace
+
+SVG = "{http://www.w3.org/2000/svg}"
+FOREVER = math.inf
+
+
+@dataclass(frozen=True, eq=False)
+class Shape:
+    kind: str = ""  # patch, text, box, path, cross or u-turn
+    value: object = None  # a patch's choice, a text's words, or a path's points
+    element: object = None
+    x: float = 0
+    y: float = 0
+    scale: float = 1
+    degrees: float = 0
+    begin: float = 0  # It's on screen from this millisecond, until just before `end`.
+    end: float = FOREVER
+    moves: tuple = ()  # (kind, begin, end, from, to) for each animation that carries it
+    tip: str = ""  # what pointing at it says
+
+    @property
+    def at(self):
+        return self.x, self.y
+
+    @property
+    def span(self):
+        return self.begin, self.end
+
+    def size(self, name):
+        return float(self.element.get(name))
+
+    def holds(self, point):
+        """Whether a point is inside this box."""
+        x, y = point
+        return abs(x - self.x) < self.size("width") / 2 and abs(y - self.y) < self.size("height") / 2
+
+
+def numbers(text):
+    return [int(digits.replace(",", "")) for digits in re.findall(r"\d[\d,]*", text)]
+
+
+def floats(text):
+    return [float(number) for number in re.findall(r"-?[\d.]+", text)]
+
+
+def near(a, b):
+    """Whether two points are the same, apart from rounding."""
+    return math.dist(a, b) < 0.05
+
+
+def points(path):
+    """The corners of a path."""
+    found = []
+    for command, arguments in re.findall(r"([A-Za-z])([^A-Za-z]*)", path):
+        values, (x, y) = floats(arguments), found[-1] if found else (0, 0)
+        if command in "MLC":
+            found.append(tuple(values[-2:]))
+        elif command != "Z":
+            found.append({"H": (values[0], y), "V": (x, values[0]), "h": (x + values[0], y)}[command])
+    return found
+
+
+def milliseconds(element, name):
+    return int(re.fullmatch(r"(\d+)ms", element.get(name))[1])
+
+
+def timed(element, outer):
+    """Narrows the time on screen. Only what stays to the end may be displayed without animation,
+    since that's what a still viewer shows."""
+    changes = element.findall(SVG + "set")
+    if not changes:
+        assert element.get("display") is None
+        return outer
+    [change] = changes
+    assert change.get("attributeName") == "display"
+    begin, end = milliseconds(change, "begin"), milliseconds(change, "end")
+    if element.get("display") == "none":
+        assert change.get("to") == "inline"
+    else:
+        assert (change.get("to"), begin) == ("none", 0)
+        begin, end = end, FOREVER
+    return replace(outer, begin=max(outer.begin, begin), end=min(outer.end, end))
+
+
+def moved(outer, x, y):
+    assert outer.degrees == 0
+    return replace(outer, x=outer.x + outer.scale * x, y=outer.y + outer.scale * y)
+
+
+def transformed(element, outer):
+    for kind, arguments in re.findall(r"(\w+)\((.*?)\)", element.get("transform", "")):
+        values = floats(arguments)
+        if kind == "translate":
+            outer = moved(outer, *values)
+        elif kind == "rotate":
+            outer = replace(outer, degrees=outer.degrees + values[0])
+        else:
+            assert kind == "scale"
+            outer = replace(outer, scale=outer.scale * values[0])
+    for move in element.findall(SVG + "animateTransform"):
+        begin = milliseconds(move, "begin")
+        ends = move.get("values", f"{move.get('from')};{move.get('to')}").split(";")
+        record = (move.get("type"), begin, begin + milliseconds(move, "dur"), *map(floats, ends))
+        outer = replace(outer, moves=outer.moves + (record,))
+    return outer
+
+
+def flatten(element, outer, by_id):
+    tag = element.tag[len(SVG) :]
+    if tag in ("defs", "set", "animateTransform", "title"):
+        return
+    shape = replace(transformed(element, timed(element, outer)), element=element)
+    if tag == "use" and element.get("href").startswith("#patch"):
+        choice = numbers(element.get("href"))[0], shape.degrees / 90
+        yield replace(shape, kind="patch", value=choice)
+    elif tag == "use":
+        yield from flatten(by_id[element.get("href")[1:]], shape, by_id)
+    elif tag == "text":
+        yield replace(moved(shape, shape.size("x"), shape.size("y")), kind="text", value=element.text)
+    elif tag == "rect":
+        x = float(element.get("x", 0)) + shape.size("width") / 2
+        y = float(element.get("y", 0)) + shape.size("height") / 2
+        yield replace(moved(shape, x, y), kind="box")
+    elif tag == "path":
+        corners = points(element.get("d"))
+        if element.get("transform") is None:
+            shape = moved(shape, *corners[0])
+        yield replace(shape, kind="path", value=corners)
+    elif element.find(SVG + "circle") is not None:
+        is_curved = "A" in element.find(SVG + "path").get("d")
+        yield replace(shape, kind="u-turn" if is_curved else "cross")
+    else:
+        assert tag in ("svg", "g"), tag
+        if tag == "g" and element.find(SVG + "title") is not None:
+            shape = replace(shape, tip=element.find(SVG + "title").text)
+        for child in element:
+            yield from flatten(child, shape, by_id)
+
+
+def read(source):
+    """Returns the shapes from back to front, and the elements that have ids."""
+    root = ET.fromstring(source)
+    by_id = {element.get("id"): element for element in root.iter() if element.get("id")}
+    return list(flatten(root, Shape(), by_id)), by_id
+
+
+def only(shapes, *kinds):
+    return [shape for shape in shapes if shape.kind in kinds]
+
+
+def on_screen(shapes, ms):
+    return [shape for shape in shapes if shape.begin <= ms < shape.end]
