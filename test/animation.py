@@ -1,15 +1,18 @@
 #!/usr/bin/env python3
 """Plays the SVG that the built program writes, and compares what's on screen in each shot with a
 search of its own."""
+import collections
 import math
 import os
 import pathlib
 import random
+import re
 import subprocess
 from dataclasses import dataclass
 
+import model
 import picture
-from model import BOTTOM, LEFT, RIGHT, TOP, options, search
+from model import BOTTOM, LEFT, RIGHT, TOP
 from picture import FOREVER, numbers, on_screen, only
 
 # How long each kind of shot lasts, compared with a placement.
@@ -17,6 +20,19 @@ BEATS = {"opening": 2, "placement": 1, "retreat": 2, "summary": 3, "ending": 3}
 
 # The way to each side of a square, where y goes down the page.
 DIRECTIONS = {TOP: (0, -1), RIGHT: (1, 0), BOTTOM: (0, 1), LEFT: (-1, 0)}
+
+# The rarer cases that the checks have met. The puzzles have to reach all of them.
+seen = set()
+CASES = {
+    "retreat: nothing fits",
+    "retreat: all tried",
+    "retreat: clash on both sides",
+    "summary: one branch",
+    "summary: several branches",
+    "summary: one snag",
+    "summary: several snags",
+    "summary: an innocent neighbor",
+}
 
 
 @dataclass
@@ -38,6 +54,18 @@ class Shot:
         return self.layouts[-1]
 
     @property
+    def branches(self):
+        """The placements that begin a summary's dead ends."""
+        steps = zip(self.layouts, self.layouts[1:])
+        return [later[-1] for earlier, later in steps if earlier == self.before]
+
+    @property
+    def retreats(self):
+        """The layouts that its steps retreat from."""
+        steps = zip(self.layouts, self.layouts[1:])
+        return [earlier for earlier, later in steps if len(later) < len(earlier)]
+
+    @property
     def middle(self):
         return self.begin if self.end == FOREVER else (self.begin + self.end) // 2
 
@@ -47,8 +75,8 @@ class Film:
 
     def __init__(self, patches, columns, rows, limit, seconds):
         self.patches, self.columns, self.rows, self.length = patches, columns, rows, 1000 * seconds
-        self.fabrics = list(dict.fromkeys(name for sides in patches for name in sides))
-        self.ending, self.history = search(patches, columns, rows, limit)
+        self.fabrics = list(dict.fromkeys(fabric for sides in patches for fabric in sides))
+        self.ending, self.history = model.search(patches, columns, rows, limit)
 
         arguments = f"- --grid {columns}x{rows} --limit {limit} --time {seconds}s".split()
         listing = "".join(" ".join(sides) + "\n" for sides in patches).encode()
@@ -94,7 +122,21 @@ class Film:
         return shots
 
     def options(self, layout):
-        return options(self.patches, self.columns, layout)
+        return model.options(self.patches, self.columns, layout)
+
+    def fit_count(self, layout):
+        return sum(not sides for sides in self.options(layout).values())
+
+    def culprits(self, layout):
+        return model.culprits(self.patches, self.columns, layout)
+
+    def tried(self, shot):
+        return model.tried(self.history[: shot.first + 1])
+
+    def snags(self, shot):
+        """Counts a summary's retreats where nothing fit, by their squares and their culprits."""
+        stuck = [layout for layout in shot.retreats if self.fit_count(layout) == 0]
+        return collections.Counter((len(layout), blame(self.culprits(layout))) for layout in stuck)
 
     def fabric(self, element):
         return self.fabrics[numbers(element.get("fill"))[0]]
@@ -102,6 +144,19 @@ class Film:
 
 def side_toward(x, y):
     return max(DIRECTIONS, key=lambda side: DIRECTIONS[side][0] * x + DIRECTIONS[side][1] * y)
+
+
+def letter(choice):
+    return chr(ord("A") + choice[0])
+
+
+def name(choice):
+    return letter(choice) + (f" turned {90 * choice[1]}°" if choice[1] else "")
+
+
+def blame(culprits):
+    places = {TOP: "above", LEFT: "on the left"}
+    return " and ".join(f"{fabric} {places[side]}" for side, fabric in culprits.items())
 
 
 def check_patches(film):
@@ -132,15 +187,75 @@ def check_timing(film):
         assert shape is marker or all(move[2] <= rest for move in shape.moves)
 
 
+def check_placement_caption(film, shot):
+    assert shot.headline == f"Place {name(shot.after[-1])} on square {len(shot.after)}.", shot
+    total, fit = len(film.options(shot.before)), film.fit_count(shot.before)
+    ruled_out = [total - fit, total] if fit < total else []
+    attempt = [len(film.tried(shot)) + 1, fit] if fit > 1 else []
+    assert numbers(shot.detail) == ruled_out + attempt, shot
+
+
+def check_retreat_caption(film, shot):
+    fit, culprits = film.fit_count(shot.before), film.culprits(shot.before)
+    assert numbers(shot.headline) == [len(shot.before) + 1], shot
+    assert shot.headline.endswith(f"take back {letter(shot.before[-1])}."), shot
+    assert shot.headline.startswith("Nothing fits") == (fit == 0), shot
+    opening = {0: "Every option clashes", 1: "The only option", 2: "Both options"}
+    assert shot.detail.startswith(opening.get(fit, f"All {fit} options")), shot
+
+    clashes, parts = list(film.options(shot.before).values()), []
+    for side, fabric in culprits.items():
+        if {side} in clashes:
+            parts.append(f"{clashes.count({side})} with the {blame({side: fabric})}")
+    if {TOP, LEFT} in clashes:
+        both = "both" if len(parts) == 2 else f"both {blame(culprits)}"
+        parts.append(f"{clashes.count({TOP, LEFT})} with {both}")
+        seen.add("retreat: clash on both sides")
+    assert shot.detail.partition(": ")[2].rstrip(".") == ", ".join(parts), shot
+    seen.add("retreat: all tried" if fit else "retreat: nothing fits")
+
+
+def named_snag(shot):
+    square, culprits = re.search(r"at square (\d+) because of (.*?)\.", shot.detail).groups()
+    return int(square) - 1, culprits
+
+
+def check_summary_caption(film, shot):
+    square = len(shot.before)
+    assert shot.after == shot.before and all(len(layout) >= square for layout in shot.layouts), shot
+    if len(shot.branches) == 1:
+        assert shot.headline.endswith(f": {name(shot.branches[0])} on square {square + 1} is a dead end.")
+    else:
+        assert numbers(shot.headline)[1:] == [len(shot.branches), square + 1], shot
+
+    snags, snag = film.snags(shot), named_snag(shot)
+    nothing_fit = sum(snags.values())
+    others = [len(shot.retreats) - nothing_fit] if len(shot.retreats) > nothing_fit else []
+    assert numbers(shot.detail) == [nothing_fit, snag[0] + 1] + others, shot
+    assert snags[snag] == max(snags.values()), (shot, snags)
+    assert ("most often" in shot.detail) == (len(snags) > 1), shot
+
+    seen.add("summary: one branch" if len(shot.branches) == 1 else "summary: several branches")
+    seen.add("summary: one snag" if len(snags) == 1 else "summary: several snags")
+    if snag[0] > film.columns and snag[0] % film.columns and " and " not in snag[1]:
+        seen.add("summary: an innocent neighbor")
+
+
 def check_captions(film):
     for shot in film.shots:
-        if shot.kind == "retreat":
-            clashes = list(film.options(shot.before).values())
-            assert numbers(shot.headline)[0] == len(shot.before) + 1, shot
-            assert shot.headline.startswith("Nothing fits") == all(clashes), shot
-            counts = [clashes.count(sides) for sides in ({TOP}, {LEFT}, {TOP, LEFT})]
-            assert numbers(shot.detail.partition(":")[2]) == [count for count in counts if count], shot
-    assert film.shots[-1].headline.startswith(film.ending), film.shots[-1]
+        if shot.kind == "placement":
+            check_placement_caption(film, shot)
+        elif shot.kind == "retreat":
+            check_retreat_caption(film, shot)
+        elif shot.kind == "summary":
+            check_summary_caption(film, shot)
+
+    last = film.shots[-1]
+    assert last.headline.startswith(film.ending), last
+    assert numbers(last.headline + last.detail)[-1] == len(film.history) - 1, last
+    assert film.report.startswith(f"{last.headline} {last.detail}\n"), film.report
+    words = " ".join(f"{text.value} {text.tip}" for text in only(film.shapes, "text"))
+    assert ("No layout" in words) == (film.ending == "No layout exists")
 
 
 def check_quilt(film):
@@ -161,8 +276,8 @@ def check_tray(film):
         assert {choice: crosses[choice] for choice in real} == real, shot
 
 
-def example(name):
-    lines = (pathlib.Path(__file__).parent.parent / "examples" / name).read_text().splitlines()
+def example(file):
+    lines = (pathlib.Path(__file__).parent.parent / "examples" / file).read_text().splitlines()
     return [sides for sides in (tuple(line.partition("#")[0].split()) for line in lines) if sides]
 
 
@@ -196,6 +311,7 @@ def main():
         check_captions(film)
         check_quilt(film)
         check_tray(film)
+    assert seen == CASES, CASES - seen
 
 
 main()

@@ -41,3 +41,28 @@ def search(patches, columns, rows, limit):
 
     ending = "Finished" if fill([]) else "No layout exists"
     return ("Undecided" if len(history) > limit + 1 else ending), history[: limit + 1]
+
+
+def neighbors(patches, columns, layout):
+    """Maps the next square's sides to the fabrics that they would touch."""
+    faces = [turned(patches[patch], turn) for patch, turn in layout]
+    row, column = divmod(len(layout), columns)
+    found = {TOP: faces[-columns][BOTTOM]} if row else {}
+    return {**found, LEFT: faces[-1][RIGHT]} if column else found
+
+
+def culprits(patches, columns, layout):
+    """The neighbors that some option clashes with."""
+    sides = set().union(*options(patches, columns, layout).values())
+    return {side: fabric for side, fabric in neighbors(patches, columns, layout).items() if side in sides}
+
+
+def tried(history):
+    """What has been placed on the next square and taken back, since the last patch went on."""
+    square, found = len(history[-1]), []
+    for earlier, later in reversed(list(zip(history, history[1:]))):
+        if len(earlier) < square:
+            break
+        if len(later) == square:
+            found.insert(0, earlier[-1])
+    return found
