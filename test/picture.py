@@ -115,7 +115,8 @@ def flatten(element, outer, by_id):
         return
     shape = replace(transformed(element, timed(element, outer)), element=element)
     if tag == "use" and element.get("href").startswith("#patch"):
-        choice = numbers(element.get("href"))[0], shape.degrees / 90
+        assert shape.degrees % 90 == 0
+        choice = numbers(element.get("href"))[0], int(shape.degrees) // 90
         yield replace(shape, kind="patch", value=choice)
     elif tag == "use":
         yield from flatten(by_id[element.get("href")[1:]], shape, by_id)
