@@ -14,7 +14,7 @@ from dataclasses import dataclass
 import model
 import picture
 from model import BOTTOM, LEFT, RIGHT, TOP
-from picture import FOREVER, near, numbers, on_screen, only
+from picture import FOREVER, near, nearest, numbers, on_screen, only
 
 # How long each kind of shot lasts, compared with a placement.
 BEATS = {"opening": 2, "placement": 1, "retreat": 2, "summary": 3, "ending": 3}
@@ -35,6 +35,7 @@ CASES = {
     "summary: an innocent neighbor",
     "quilt: an innocent neighbor",
     "quilt: several glimpses",
+    "tree: a number with a comma",
 }
 
 
@@ -137,6 +138,9 @@ class Film:
 
     def options(self, layout):
         return model.options(self.patches, self.columns, layout)
+
+    def face(self, choice):
+        return model.turned(self.patches[choice[0]], choice[1])
 
     def fit_count(self, layout):
         return sum(not sides for sides in self.options(layout).values())
@@ -309,7 +313,7 @@ def check_quilt_is_legal(film):
     faded patches too, and goes by where they're drawn and not by the model's search."""
     patches, side = only(film.quilt, "patch"), quilt_squares(film)[0].size("width")
     for ms in {patch.begin for patch in patches}:
-        faces = {patch: model.turned(film.patches[patch.value[0]], patch.value[1]) for patch in on_screen(patches, ms)}
+        faces = {patch: film.face(patch.value) for patch in on_screen(patches, ms)}
         assert len({patch.value[0] for patch in faces}) == len(faces), ms
         for one, other in itertools.permutations(faces, 2):
             assert not near(one.at, other.at), ms
@@ -390,7 +394,7 @@ def check_key(shapes, meanings):
     """Each badge in a panel's key is just to the left of what it means."""
     for words, kind in meanings.items():
         [label] = [text for text in shapes if text.value == words]
-        assert min(only(shapes, "cross", "u-turn"), key=lambda each: math.dist(each.at, label.at)).kind == kind
+        assert nearest(only(shapes, "cross", "u-turn"), label.at).kind == kind
 
 
 def check_tray_marks(film, shot, slots, marks):
@@ -418,11 +422,12 @@ def check_tray_marks(film, shot, slots, marks):
 
 
 def check_tray(film):
-    check_key(film.tray, {"clashes on this side": "cross", "already tried, and led to a dead end": "u-turn"})
+    key = {"clashes on this side": "cross", "already tried, and led to a dead end": "u-turn"}
+    check_key(film.tray, key)
     slots = {patch.value: patch.at for patch in only(film.tray, "patch")}
     assert list(slots) == list(film.options([]))
     for choice, at in slots.items():
-        assert min(only(film.tray, "text"), key=lambda text: math.dist(text.at, at)).value == letter(choice)
+        assert nearest(only(film.tray, "text"), at).value == letter(choice)
 
     # A cover hides one patch's turns, from when it has been placed until it's back. The covers are
     # in front of everything else.
@@ -439,6 +444,95 @@ def check_tray(film):
     assert {mark.span for mark in marks} == {(shot.begin, shot.end) for shot in film.shots}
     for shot in film.shots:
         check_tray_marks(film, shot, slots, on_screen(marks, shot.begin))
+
+
+def tree_rows(film):
+    """Returns how far down each row is. There's a labeled one for the start and for each square."""
+    rows = sorted(box.y - 0.5 for box in only(film.tree, "box") if box.size("height") == 1)
+    names = ["start"] + [f"square {at + 1}" for at in range(film.columns * film.rows)]
+    labels = {text.value: row_at(rows, text.y) for text in film.tree if text.value in names}
+    assert len(rows) == len(names) and labels == {words: row for row, words in enumerate(names)}
+    return rows
+
+
+def row_at(rows, y):
+    return min(range(len(rows)), key=lambda row: abs(rows[row] - y))
+
+
+def check_patch_node(film, shot, removed, parts, center):
+    """The node has its patch, a ring while it's placed or taken back, and then a badge for why."""
+    [patch], [label] = only(parts, "patch"), only(parts, "text")
+    assert patch.value == shot.after[-1] and label.value == letter(patch.value), shot
+    assert patch.span == label.span == (shot.begin, FOREVER) and near(patch.at, center), shot
+    rings = [box for box in only(parts, "box") if box.element.get("fill") == "none"]
+    assert [ring.span for ring in rings] == [(each.begin, each.end) for each in (shot, removed) if each]
+
+    # The first box is the button, and any other that stays dims the patch.
+    veils = [box.span for box in only(parts, "box")[1:] if box not in rings]
+    badges = [(badge.kind, badge.span) for badge in only(parts, "cross", "u-turn")]
+    if removed:
+        kind = "u-turn" if film.fit_count(removed.before) else "cross"
+        assert (badges, veils) == ([(kind, (removed.begin, FOREVER))], [(removed.end, FOREVER)]), shot
+    else:
+        assert not badges and not veils, shot
+
+
+def check_triangle(shot, parts, rows):
+    """It reaches down to the furthest square that was filled, and has its steps written under it."""
+    (triangle, highlight), [label] = only(parts, "path"), only(parts, "text")
+    assert triangle.span == label.span == (shot.begin, FOREVER), shot
+    assert highlight.value == triangle.value and highlight.span == (shot.begin, shot.end), shot
+    base = triangle.value[-1][1]
+    assert row_at(rows, base) == max(len(layout) for layout in shot.layouts), shot
+    assert label.value == f"{len(shot.layouts) - 1:,}" and label.y > base, shot
+    if "," in label.value:
+        seen.add("tree: a number with a comma")
+
+
+def check_tree(film):
+    check_key(film.tree, {"nothing fit next": "cross", "all below failed": "u-turn"})
+    rows = tree_rows(film)
+
+    # A node's parts are drawn together, and the first of them appears with the node.
+    groups = itertools.groupby(film.tree, lambda shape: shape.node)
+    nodes = [list(parts) for node, parts in groups if node is not None]
+    makers = [shot for shot in film.shots if shot.kind in ("opening", "placement", "summary")]
+    makers += film.shots[-1:] if film.ending == "Undecided" else []
+    assert len(nodes) == len(makers)
+
+    # `centers` is by the layout that a node stands for, and `last_x` by the row.
+    centers, last_x, edges = {}, {}, []
+    removals = {shot.begin: removed for shot, removed in film.stays()}
+    for shot, parts in zip(makers, nodes):
+        depth = 0 if shot.kind == "opening" else len(shot.before) + 1
+        center, removed = (parts[0].x, rows[depth]), removals.get(shot.begin)
+        assert parts[0].span == (shot.begin, FOREVER) and row_at(rows, parts[0].y) == depth, shot
+        assert all(part.begin >= shot.begin and abs(part.x - center[0]) < 24 for part in parts), shot
+        assert center[0] > last_x.get(depth, 0), shot
+        last_x[depth] = center[0]
+
+        told = removed or shot
+        assert {part.tip for part in parts} == {f"{told.headline} {told.detail}"}, shot
+        if shot.kind == "placement":
+            check_patch_node(film, shot, removed, parts, center)
+        elif shot.kind == "summary":
+            check_triangle(shot, parts, rows)
+        else:
+            assert [text.value for text in only(parts, "text")] == ["?" if depth else None], shot
+
+        # A thin line joins it to its parent for good, and a thick one while it's on the quilt.
+        if depth > 0:
+            edges.append((centers[tuple(shot.before)], center, False, (shot.begin, FOREVER)))
+        if shot.kind == "placement":
+            edges.append((*edges[-1][:2], True, (shot.begin, removed.end if removed else FOREVER)))
+        if shot.kind in ("opening", "placement"):
+            centers[tuple(shot.after)] = center
+
+    lines = [path for path in only(film.tree, "path") if path.element.get("fill") == "none"]
+    assert len(lines) == len(edges)
+    for line, (parent, child, is_thick, span) in zip(lines, edges):
+        assert near(line.value[0], parent) and near(line.value[1], child) and line.span == span, span
+        assert (line.size("stroke-width") > lines[0].size("stroke-width")) == is_thick, span
 
 
 def example(file):
@@ -478,6 +572,7 @@ def main():
         check_quilt_is_legal(film)
         check_quilt_marks(film)
         check_tray(film)
+        check_tree(film)
     assert seen == CASES, CASES - seen
 
 

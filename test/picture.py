@@ -20,7 +20,12 @@ class Shape:
     begin: float = 0  # It's on screen from this millisecond, until just before `end`.
     end: float = FOREVER
     moves: tuple = ()  # (kind, begin, end, from, to) for each animation that carries it
-    tip: str = ""  # what pointing at it says
+    node: object = None  # the group with a title that it's in
+
+    @property
+    def tip(self):
+        """What pointing at it says."""
+        return "" if self.node is None else self.node.find(SVG + "title").text
 
     @property
     def at(self):
@@ -137,7 +142,7 @@ def flatten(element, outer, by_id):
     else:
         assert tag in ("svg", "g"), tag
         if tag == "g" and element.find(SVG + "title") is not None:
-            shape = replace(shape, tip=element.find(SVG + "title").text)
+            shape = replace(shape, node=element)
         for child in element:
             yield from flatten(child, shape, by_id)
 
@@ -155,3 +160,7 @@ def only(shapes, *kinds):
 
 def on_screen(shapes, ms):
     return [shape for shape in shapes if shape.begin <= ms < shape.end]
+
+
+def nearest(shapes, point):
+    return min(shapes, key=lambda shape: math.dist(shape.at, point))
