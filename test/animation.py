@@ -185,6 +185,22 @@ def check_patches(film):
             xs, ys = zip(*picture.points(triangle.get("d")))
             drawn[side_toward(sum(xs), sum(ys))] = film.fabric(triangle)
         assert drawn == dict(enumerate(sides))
+        assert film.by_id[f"patch{patch}"].find(picture.SVG + "text").text == letter((patch, 0))
+
+
+def check_fabrics(film):
+    """The legend names each fabric beside its swatch, and red and navy look it."""
+    looks = set()
+    for index, fabric in enumerate(film.fabrics):
+        [at] = [at for at, shape in enumerate(film.shapes) if shape.value == fabric]
+        swatch, label = film.shapes[at - 1 : at + 1]
+        assert film.fabric(swatch.element) == fabric and 0 < label.x - swatch.x < 28
+
+        ground, thread = film.by_id[f"fabric{index}"]
+        red, green, blue = bytes.fromhex(ground.get("fill")[1:])
+        assert {"red": red > 2 * max(green, blue), "navy": blue > max(red, green)}.get(fabric, True)
+        looks.add((ground.get("fill"), thread.get("d")))
+    assert len(looks) == len(film.fabrics)
 
 
 def check_timing(film):
@@ -298,6 +314,12 @@ def check_stays(film):
     for patch, (placed, removed) in zip(patches, stays):
         assert patch.value == placed.after[-1] and near(patch.at, squares[len(placed.before)].at), placed
         assert patch.span == (placed.begin, removed.end if removed else FOREVER), placed
+        assert abs(100 * patch.scale - squares[0].size("width")) < 0.05, placed
+
+        # It leaves the tray as it was listed, and turns on the way.
+        turns = [move[3:] for move in patch.moves if move[0] == "rotate"]
+        there_and_back = [([0], [patch.degrees]), ([patch.degrees], [0])]
+        assert turns == (there_and_back[: 2 if removed else 1] if patch.degrees else []), placed
 
         home = slots[patch.value[0], 0]
         trips = [(placed, home, patch.at)] + ([(removed, patch.at, home)] if removed else [])
@@ -566,6 +588,7 @@ def films():
 def main():
     for film in films():
         check_patches(film)
+        check_fabrics(film)
         check_timing(film)
         check_captions(film)
         check_stays(film)
