@@ -86,9 +86,7 @@ pub proof fn dead_ends_change_nothing(puzzle: Puzzle, steps: [Step], from: Int, 
   claim replayed(steps[..to]) == replayed(steps[..from])
   claim every at in from..=to { replayed(steps[..from]).is_prefix_of(replayed(steps[..at])) }
 
-  prove every at in from..=to { replayed(steps[..from]).is_prefix_of(replayed(steps[..at])) } by {
-    keeps_what_was_there(puzzle, steps, from, at)
-  }
+  prove every at in from..=to { replayed(steps[..from]).is_prefix_of(replayed(steps[..at])) }
 }
 
 // Whether the scene's steps are of the kind that it says.
@@ -136,6 +134,7 @@ fn Outline.scenes(self) -> List<Scene> {
 
   var scenes = List<Scene>(), from = 0
   while from < @steps.size {
+    // The scenes so far account for just the steps before `from`.
     invariant scenes.sum(scene => scene.shown()) + scenes.sum(scene => scene.summarized()) == from
 
     scene = if not @is_open[from] and @runs[from] is some(run) {

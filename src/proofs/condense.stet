@@ -18,11 +18,3 @@ spec fn are_unmatched(retreats: [Size], steps: [Step], from: Int) -> Bool {
       and every at in from..retreat { square_after(steps[at]) >= steps[retreat].square }
   }
 }
-
-proof fn keeps_what_was_there(puzzle: Puzzle, steps: [Step], from: Int, to: Int) {
-  require are_true_steps(puzzle, steps), 0 <= from <= to <= steps.size
-  require every at in from..to { square_after(steps[at]) >= steps[from].square }
-  claim replayed(steps[..from]).is_prefix_of(replayed(steps[..to]))
-
-  if from < to { keeps_what_was_there(puzzle, steps, from, to - 1) }
-}

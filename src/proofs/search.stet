@@ -80,7 +80,6 @@ proof fn nothing_is_left(puzzle: Puzzle, layout: [Choice], first_untried: Int) {
       goal = quilt.map(choice => first_look(puzzle, choice))
       prove layout.is_prefix_of(goal)
       prove is_fitting(puzzle, layout, goal[layout.size])
-      prove is_passed(goal, layout, first_untried)
     }
   }
 }

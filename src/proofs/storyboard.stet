@@ -89,7 +89,6 @@ proof fn true_shots_are_honest(puzzle: Puzzle, search: Search, shots: [Shot]) {
   prove every at in 0..shots.size {
     story.is_honest_shot(puzzle, shown_quilt(shots[..at]), shots[at])
   } by {
-    prove shown_quilt(shots[..at]) == replayed(search.steps[..total(tally_after(shots[..at]))])
     a_true_shot_is_honest(puzzle, search, tally_after(shots[..at]), shots[at])
   }
 }
