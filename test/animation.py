@@ -61,7 +61,7 @@ class Shot:
     def branches(self):
         """What it places on the square where it begins."""
         steps = zip(self.layouts, self.layouts[1:])
-        return [later[-1] for earlier, later in steps if earlier == self.before and len(later) > len(earlier)]
+        return [new[-1] for old, new in steps if old == self.before and len(new) > len(old)]
 
     @property
     def retreats(self):
