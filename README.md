@@ -43,15 +43,43 @@ the sides, and it retreats further if an awkward patch comes late in the list.
 - **The count** at the top adds the steps shown to the steps summarized.
 
 ## What's proved
-These hold for every puzzle. The rules are stated apart from the solver, in src/legal.stet.
-- After each step, no patch is used twice and no matching fabrics touch.
-- The solver ends as "finished" exactly when the grid is full.
-- It ends as "no layout exists" only if no arrangement of the patches, in any turns, would do.
-- It never passes the step limit, and ends as "undecided" only when it has taken that many steps.
-- Each step is shown or is in exactly one summary, and the two totals add up to the steps taken.
+The program turns the search into a list of shots, each with the facts that its picture and caption
+need, and then draws them. The proofs reach as far as that list, and hold for every puzzle. The
+rules are stated apart from the code, in src/legal.stet for quilts and src/story.stet for shots.
+
+- **The quilt.** After each step and each shot, no patch is used twice and no matching fabrics
+  touch. That goes for the faded patches of a fast forward too. The steps that are shown make the
+  quilt that the solver had at that point.
+- **The ending.** The last shot has the search's outcome. That's "finished" exactly when the grid is
+  full, and "no layout exists" only if no arrangement of the patches, in any turns, would do. Each
+  of the three headlines goes with its own outcome, and with no other shot.
+- **The limit.** The solver never passes it, and ends as "undecided" only when it has taken that
+  many steps.
+- **The count.** Each step is shown or is in exactly one summary. Each shot adds its own steps to
+  the right total, and at the end the two add up to the steps taken.
+- **Placements.** Each is the next option that fits, in the order listed. The numbers of options
+  that fit, and that clash above, on the left or on both sides, are right for it and for a retreat.
+- **Retreats.** A patch is only taken back when every option that fits the next square has been
+  tried, and no finished quilt begins with what's there. The rule for blame picks just the
+  neighbors that some option clashes with. An option that's listed as tried was, and leads nowhere.
+- **Summaries.** Each is one or more whole dead ends, which leave the quilt as it was. Its numbers
+  of steps and of each kind of retreat, its first placements and its depth are right. Its faded
+  patches were really tried. The place where it says that nothing fit is real, with the right
+  fabrics to blame and the right count, and no other was commoner.
+- **The time.** The shots follow one another with no gap or overlap, and end at the running time.
+
+The proofs are about runs that finish. That the program doesn't hang or panic is only tested, and
+indexes and arithmetic that the compiler can't prove safe are checked as it runs.
 
 ## What's only tested
-Reading the patches, the order of the search, the counts of eliminated options, the causes given for
-retreats, the choice of what to condense, the timing, and all the wording and drawing. The solver is
-compared with a plain recursive one. test/animation.py, which needs Python 3, steps through the SVG
-itself and compares each shot's quilt, crosses, counts and ending with a search of its own.
+- **Before the search:** reading the options and the patches, and passing them on.
+- **The choices:** which dead ends to condense, which attempts a fast forward shows, and how the time
+  is shared among the shots, including `--pace`.
+- **After the shots:** the rest of the wording, the report on standard error, the tree's shape, and
+  all of the drawing and its timing.
+
+The solver is also compared with a plain recursive one. test/animation.py, which needs Python 3,
+reads the SVG itself, for 40 small puzzles and the three examples above. It compares the captions,
+the quilt, the tray and the tree with a search of its own, including when each mark comes and goes.
+It doesn't use a browser, so nothing tests how one plays the file, whether it's easy to read, or the
+colors that tell the kinds of shot apart.
