@@ -44,8 +44,8 @@ the sides, and it retreats further if an awkward patch comes late in the list.
 
 ## What's proved
 The program turns the search into a list of shots, each with the facts that its picture and caption
-need, and then draws them. The proofs reach as far as that list, and hold for every puzzle. The
-rules are stated apart from the code, in src/legal.stet for quilts and src/story.stet for shots.
+need, and then draws them. The proofs reach as far as that list, and hold for every puzzle. To
+read the rules themselves, start with src/legal.stet for quilts and src/story.stet for shots.
 
 - **The quilt.** After each step and each shot, no patch is used twice and no matching fabrics
   touch. That goes for the faded patches of a fast forward too. The steps that are shown make the
