@@ -71,6 +71,14 @@ test "the list of patches is never overwritten" with scenarios {
   })
 }
 
+test "nor is it overwritten when it comes by standard input" with scenarios {
+  with_tool(() => {
+    expect run_command("- -g 2x1 -o pair", input: pair)
+      == refusal("--out would overwrite the list of patches")
+    expect read_file("pair") == pair
+  })
+}
+
 test "an animation that can't be saved is a failure" with scenarios {
   with_tool(() => {
     expect run_command("pair -g 2x1 -o nowhere/out.svg").exit_code == 3
