@@ -33,4 +33,4 @@
 - The animation plays once and holds its last frame, which is also what a still viewer shows.
 - The result goes to standard error. The exit code is 0 for all three endings, 2 for bad input, and
   3 if the SVG can't be written. `-` reads the patches from standard input, and `--out` may not be
-  the list of patches.
+  the list of patches or an exact copy of it, however the list comes in.

@@ -30,19 +30,31 @@ type Failure = bad_input(Text) | write_failed(Text)
 fn read_puzzle(options: Options) -> Puzzle {
   grid = reading.parse_grid(options.grid)
     else fail Failure.bad_input("--grid must be columns by rows, such as 4x3")
-  bytes = read_patches(options) catch io.Error(e) { fail Failure.bad_input("{e}") }
-  text = bytes.utf8() else fail Failure.bad_input("the list of patches isn't UTF-8 text")
-  reading.parse_puzzle(text, grid) catch mistake { fail Failure.bad_input(mistake.message()) }
-}
+  bytes = io.reader_or_stdin(options.patches.path()).read_all() catch e {
+    fail Failure.bad_input("{e}")
+  }
 
-fn read_patches(options: Options) -> List<u8> {
-  if options.patches.path() is some(input)
-      and options.out is some(out)
-      and io.is_same_file(input, out.path()) {
+  text = bytes.utf8() else fail Failure.bad_input("the list of patches isn't UTF-8 text")
+  puzzle = reading.parse_puzzle(text, grid) catch mistake {
+    fail Failure.bad_input(mistake.message())
+  }
+
+  // This goes by what the file holds, since a list that comes by a pipe has no name to compare.
+  if options.out is some(out) and (holds(out.path(), bytes) catch e { fail cannot_write(e) }) {
     fail Failure.bad_input("--out would overwrite the list of patches")
   }
 
-  io.reader_or_stdin(options.patches.path()).read_all()
+  puzzle
+}
+
+// Only a regular file is read, since reading a pipe or a terminal would wait.
+fn holds(path: Path, bytes: [u8]) -> Bool {
+  stat = io.stat(path) else return false
+  stat.kind is :file and stat.size == bytes.size and io.read(path) == bytes
+}
+
+fn cannot_write(error: io.Error) -> Failure {
+  :write_failed("couldn't write the animation: {error}")
 }
 
 fn run(options: Options) {
@@ -50,9 +62,7 @@ fn run(options: Options) {
   found = search.solve(puzzle, options.limit)
   board = storyboard.make(puzzle, found, options.time, options.pace)
   picture = page.draw(puzzle, board)
-  io.save_or_print(options.out?.path(), add => add(picture)) catch e {
-    fail Failure.write_failed("couldn't write the animation: {e}")
-  }
+  io.save_or_print(options.out?.path(), add => add(picture)) catch e { fail cannot_write(e) }
 
   ending = captions.ending(found.outcome, found.steps.size)
   io.print_error("{ending.headline} {ending.detail}\n{captions.account(board.tally)}")
