@@ -39,6 +39,19 @@ test "running out of options and running out of steps are told apart" with scena
   })
 }
 
+test "a fabric can't touch itself by being typed another way" with scenarios {
+  // The first is two files joined end to end, each with a byte-order mark.
+  list = each(
+    "\u{feff}red red red red\n".repeat(2),
+    "red red red red\n" + "red\u{200b} ".repeat(4),
+    "sea foam, ".repeat(4) + "\nseafoam seafoam seafoam seafoam",
+  )
+
+  with_tool(() => {
+    expect run_command("- -g 2x1", input: list).stderr.starts_with("No layout exists.")
+  })
+}
+
 test "a running time that's too short for the pace is pointed out" with scenarios {
   with_tool(() => {
     expect run_command("pair -g 2x1 -t 10s").stderr.ends_with("2 shown + 4 summarized = 6 steps\n")
