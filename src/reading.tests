@@ -1,3 +1,5 @@
+import random
+
 const one_square = Grid { columns: 1, rows: 1 }
 
 test "a grid is columns by rows" {
@@ -25,6 +27,60 @@ test "commas allow names of several words" {
 
 test "case, accents typed apart, odd spaces and a byte-order mark make no new fabric" {
   expect parse_puzzle("\u{feff}Écru\u{a0}écru e\u{301}cru ÉCRU", one_square).fabrics == ["Écru"]
+}
+
+// Spaces, and characters that leave no mark, such as come with pasted text.
+const gaps: List<Text> = [" ", "\t", "\u{a0}", "\u{3000}"]
+const unseen: List<Text> = ["\u{ad}", "\u{200b}", "\u{200e}", "\u{2060}", "\u{fe0f}", "\u{feff}"]
+
+fn sprinkle(edit rng: random.Rng, among: [Text]) -> Text {
+  if rng.chance(0.2) { among[rng.below(among.size)] } else { "" }
+}
+
+// Types `name` in any mix of cases, with some of `extras` in and around it.
+fn retyped(edit rng: random.Rng, name: Str, extras: [Text]) -> Text {
+  var typed = sprinkle(edit rng, extras)
+  for char in name.chars {
+    typed.push_char(if rng.chance(0.5) { unicode.upper_char(char) } else { char })
+    typed += sprinkle(edit rng, extras)
+  }
+
+  typed
+}
+
+test "two sides have the same fabric exactly when their names read the same" (seed: u64) {
+  // The last two are the flags of Scotland and Wales, which are spelled with invisible tags.
+  names: List<Text> = [
+    "red",
+    "reds",
+    "rose",
+    "rosé",
+    "seafoam",
+    "print1",
+    "print2",
+    "🏴\u{e0067}\u{e0062}\u{e0073}\u{e0063}\u{e0074}\u{e007f}",
+    "🏴\u{e0067}\u{e0062}\u{e0077}\u{e006c}\u{e0073}\u{e007f}",
+  ]
+  var rng = random.new(seed), list = "", meant = List<Int>()
+  for _ in 0..3 {
+    // Only a line with commas can have a space in a name.
+    (separator, extras) = if rng.chance(0.5) { (",", gaps + unseen) } else { (" ", copy unseen) }
+    list += "{sprinkle(edit rng, unseen)}# This line has no patch.\n"
+    for _ in 0..4 {
+      which = rng.below(names.size)
+      meant.push(which)
+      list += retyped(edit rng, names[which], extras) + separator
+    }
+
+    list += "{sprinkle(edit rng, unseen)}\n"
+  }
+
+  var sides = List<Fabric>()
+  for patch in parse_puzzle(list, one_square).patches {
+    sides.extend([patch.top, patch.right, patch.bottom, patch.left])
+  }
+
+  expect sides.map(side => sides.find(side)) == meant.map(which => meant.find(which))
 }
 
 test "a line without four fabrics is refused" {
