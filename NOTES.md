@@ -22,8 +22,10 @@
   both tried, as a plain backtracker would. Patches are never flipped over.
 - A search that settles the question on its last allowed step isn't undecided.
 - Fewer patches than squares is a mistake in the input, and no animation is made.
-- Fabric names that differ only in case or spacing are the same fabric. Different fabrics never get
-  both the same color and the same print, even if their names ask for that.
+- Fabric names that differ only in case, spacing or invisible characters are the same fabric, so
+  "Sea foam" is "seafoam". Accents and punctuation count.
+- Different fabrics never get both the same color and the same print, even if their names ask for
+  that.
 - A summary is one or more whole dead ends in a row on the same square. Placements that are never
   taken back are always shown.
 - Time goes first to the way down to the first retreat. Two thirds of what's left goes to the shortest

@@ -1,6 +1,7 @@
 // Reads what the teacher supplies: the size of the grid, and the list of patches.
 import unicode
 import ./quilt { Fabric, Grid, Length, Patch, Puzzle }
+import ./spelling
 
 pub type Mistake =
   | not_four_fabrics(line: Int, found: Int)
@@ -44,26 +45,15 @@ pub fn parse_puzzle(text: Str, grid: Grid) -> Puzzle {
 
 // Names are separated by commas if the line has any, which lets a name have several words.
 fn fabric_names(line: Str) -> List<Text> {
-  if not line.has(',') { return words(line) }
-  line.split(',').map(name => words(name).join(" ")).filter(name => not name.is_empty())
-}
-
-// Text that's pasted from a document can have spaces outside ASCII, which mustn't make two fabrics
-// of one.
-fn words(text: Str) -> List<Text> {
-  var spaced = ""
-  for char in text.chars {
-    spaced.push_char(if char.is_space() { ' ' } else { char })
-  }
-
-  spaced.words().map(word => "{word}")
+  parts = if line.has(',') { line.split(',').list() } else { unicode.words(line) }
+  parts.map(part => unicode.words(part).join(" ")).filter(name => not spelling.key(name).is_empty())
 }
 
 // The fabrics that have been named so far, each spelled as it was the first time.
 type Shelf { names: List<Text> = [], by_key: Map<Text, Fabric> = Map() }
 
 fn Shelf.fabric(edit self, name: Str) -> Fabric {
-  key = unicode.name_key(name)
+  key = spelling.key(name)
   if @by_key.get(key) is some(known) { return known }
   fabric = @names.size
   @by_key[key] = fabric
