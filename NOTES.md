@@ -25,7 +25,7 @@
 - Fabric names that differ only in case, spacing or invisible characters are the same fabric, so
   "Sea foam" is "seafoam". Accents and punctuation count.
 - Different fabrics never get both the same color and the same print, even if their names ask for
-  that.
+  that: the first that names both has them. A name's color is the first one that it mentions.
 - A summary is one or more whole dead ends in a row on the same square. Placements that are never
   taken back are always shown.
 - Time goes first to the way down to the first retreat. Two thirds of what's left goes to the shortest

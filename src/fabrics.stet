@@ -3,9 +3,9 @@
 import colors { Color }
 import markup
 import math { tau }
-import unicode
 import ./captions
 import ./quilt { Choice, Fabric, Patch, Puzzle }
+import ./spelling
 import ./svg { Area, Font, Point }
 
 // Softer than the web's colors of the same names. A fabric that names no color gets a free one.
@@ -40,11 +40,20 @@ table Print | path: Str                      | line: F64 {
 data Look { color: Color, print: Print }
 
 // Gives each fabric the color and print that its name mentions, unless it would then look like
-// another fabric.
+// another fabric. If several name the same color and print, the first has them.
 fn looks(names: [Text]) -> List<Look> {
   named = names.map(name => named_color(name))
   free = Dye.all.map(dye => dye.color()).filter(color => not named.has(color))
-  var taken = Set<(u32, Print)>(), chosen = List<Look>(), spares_used = 0
+
+  // The looks that are asked for in full are given out first, so that "red" can't take "red dots".
+  var owners = Map<(u32, Print), Fabric>()
+  for fabric, name in names {
+    if named[fabric] is some(color) and named_print(name) is some(print) {
+      _ = owners.get_or_insert((color.rgba, print), fabric)
+    }
+  }
+
+  var chosen = List<Look>(), spares_used = 0
   for fabric, name in names {
     first_print = if named_print(name) is some(print) { Int(print) } else { fabric }
     var wanted = copy named[fabric]
@@ -55,8 +64,9 @@ fn looks(names: [Text]) -> List<Look> {
       }
 
       prints = List.filled_by(Print.all.size, i => Print.all[(first_print + i) % Print.all.size])
-      if prints.first_where(print => not taken.has((color.rgba, print))) is some(print) {
-        taken.add((color.rgba, print))
+      open = prints.filter(print => (owners.get((color.rgba, print)) else fabric) == fabric)
+      if open.first() is some(print) {
+        owners[(color.rgba, print)] = fabric
         chosen.push(Look { color, print })
       }
     }
@@ -68,7 +78,7 @@ fn looks(names: [Text]) -> List<Look> {
 fn Dye.color(self) -> Color { colors.parse(@hex) else panic("a dye is a hex color") }
 
 fn named_color(name: Str) -> Color? {
-  for word in unicode.lower(name).split_in(separators) {
+  for word in spelling.words(name) {
     if Dye.from_name(word) is some(dye) { return dye.color() }
     if colors.parse(word) is some(color) and color.alpha() == 255 { return color }
   }
@@ -77,14 +87,12 @@ fn named_color(name: Str) -> Color? {
 }
 
 fn named_print(name: Str) -> Print? {
-  for word in unicode.lower(name).split_in(separators) {
+  for word in spelling.words(name) {
     if Print.from_name(word) is some(print) { return print }
   }
 
   none
 }
-
-const separators = ascii_set(" -_")
 
 // Once the dyes run out, irrational strides spread colors over hue, lightness and strength.
 fn spare_color(free: [Color], index: Size) -> Color {

@@ -5,6 +5,14 @@ import unicode
 // with nothing to see has an empty key.
 pub fn key(name: Str) -> Text { unicode.name_key(unicode.words(visible(name)).join("")) }
 
+// The runs of letters in a name, in lower case.
+pub fn words(name: Str) -> List<Text> {
+  unicode
+    .split_where(unicode.lower(visible(name)), char => not unicode.is_letter(char))
+    .filter(word => not word.is_empty())
+    .map(word => "{word}")
+}
+
 // Text that's pasted from a document can have zero-width spaces, soft hyphens and the like.
 fn visible(text: Str) -> Text {
   var kept = ""
