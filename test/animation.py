@@ -221,6 +221,27 @@ def check_timing(film):
         assert shape is marker or all(move[2] <= rest for move in shape.moves)
 
 
+def check_timeline(film):
+    """Each shot has a stripe where the marker is as it begins, in its caption's color. Placements,
+    retreats and summaries each have a color of their own."""
+    [marker] = [box for box in only(film.shapes, "box") if box.moves]
+    [(_, _, _, (offset, _), _)] = marker.moves
+    stripes = [box for box in only(film.shapes, "box") if box.y == marker.y and box is not marker]
+    texts = {(text.value, text.span): text for text in only(film.shapes, "text")}
+    assert len(stripes) == len(film.shots)
+
+    colors = collections.defaultdict(set)
+    for stripe, shot in zip(stripes, film.shots):
+        start, end = (marker.x + offset * (1 - ms / film.length) for ms in (shot.begin, shot.end))
+        assert abs(stripe.size("x") - start) < 1 and stripe.size("width") < end - start, shot
+        color = stripe.element.get("fill")
+        assert color == texts[shot.headline, (shot.begin, shot.end)].element.get("fill"), shot
+        colors[shot.kind].add(color)
+
+    used = [color for kind in ("placement", "retreat", "summary") for color in colors[kind]]
+    assert len(set(used)) == len(used) and all(len(each) <= 1 for each in colors.values()), colors
+
+
 def check_placement_caption(film, shot):
     assert shot.headline == f"Place {name(shot.after[-1])} on square {len(shot.after)}.", shot
     total, fit = len(film.options(shot.before)), film.fit_count(shot.before)
@@ -590,6 +611,7 @@ def main():
         check_patches(film)
         check_fabrics(film)
         check_timing(film)
+        check_timeline(film)
         check_captions(film)
         check_stays(film)
         check_quilt_is_legal(film)
