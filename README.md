@@ -54,7 +54,8 @@ read the rules themselves, start with src/legal.stet for quilts and src/story.st
   full, and "no layout exists" only if no arrangement of the patches, in any turns, would do. Each
   of the three headlines goes with its own outcome, and with no other shot.
 - **The limit.** The solver never passes it, and ends as "undecided" only when it has taken that
-  many steps.
+  many steps and isn't done. It says "no layout exists" exactly when it has tried and taken back
+  every option for square 1.
 - **The count.** Each step is shown or is in exactly one summary. Each shot adds its own steps to
   the right total, and at the end the two add up to the steps taken.
 - **Placements.** Each is the next option that fits, in the order listed. The numbers of options

@@ -123,10 +123,16 @@ pub spec fn is_search_of(puzzle: Puzzle, search: Search) -> Bool {
     }
 }
 
+// Whether every option for the first square has been placed and taken back.
+spec fn has_tried_everything(puzzle: Puzzle, steps: [Step]) -> Bool {
+  replayed(steps).is_empty() and taken_back(steps, 0) == fitting(puzzle, [], all_choices(puzzle))
+}
+
 pub fn solve(puzzle: Puzzle, limit: Size) -> Search {
   claim is_search_of(puzzle, result)
   claim result.steps.size <= limit
   claim if result.outcome is :limit_reached { result.steps.size == limit }
+  claim (result.outcome is :impossible) == has_tried_everything(puzzle, result.steps)
 
   var layout = List<Choice>(), steps = List<Step>()
   var is_used = List.filled(puzzle.patches.size, false)
@@ -145,10 +151,18 @@ pub fn solve(puzzle: Puzzle, limit: Size) -> Search {
     // Seeing that nothing is left to try takes no step, so this comes before the limit.
     if next is none and layout.is_empty() {
       proof nothing_is_left(puzzle, layout, first_untried)
+      proof nothing_fits_between(puzzle, layout, first_untried, 4 * puzzle.patches.size)
       return Search { outcome: :impossible, steps, layout }
     }
 
-    if steps.size == limit { return Search { outcome: :limit_reached, steps, layout } }
+    if steps.size == limit {
+      if next is some(choice) {
+        proof nothing_fits_between(puzzle, layout, first_untried, rank(choice))
+        proof fits_next(puzzle, layout, choice)
+      }
+
+      return Search { outcome: :limit_reached, steps, layout }
+    }
 
     square = layout.size
     options = count_options(puzzle, layout, is_used)
