@@ -19,7 +19,6 @@ proof fn one_more_shot(puzzle: Puzzle, search: Search, shots: [Shot], shot: Shot
   claim shown_quilt(shots + [shot]) == replayed(search.steps[..total(shot.tally)])
 
   (from, to) = (total(tally_after(shots)), total(shot.tally))
-  prove shown_quilt(shots) == replayed(search.steps[..from])
   if shot.event is :summary(_) {
     condense.dead_ends_change_nothing(puzzle, search.steps, from, to)
   }
