@@ -30,9 +30,11 @@ Write a patch on each line, as its top, right, bottom and left fabrics. They're 
     red navy red gold
     red, navy checks, calico, red
 
-A name may mention a color, and one of dots, stripes, checks, zigzag, crosses or plain. There can be
-more patches than squares. The search seldom has to retreat unless one fabric is on about half of
-the sides, and it retreats further if an awkward patch comes late in the list.
+A `#` starts a comment wherever it is, so write `print 2` and not `print #2`. A name may mention a
+color, and one of dots, stripes, checks, zigzag, crosses or plain.
+
+There can be more patches than squares. The search seldom has to retreat unless one fabric is on
+about half of the sides, and it retreats further if an awkward patch comes late in the list.
 
 ## The picture
 - **The quilt** shows each patch arrive or leave. At a retreat, it marks the square where the search
@@ -73,14 +75,15 @@ The proofs are about runs that finish. That the program doesn't hang or panic is
 indexes and arithmetic that the compiler can't prove safe are checked as it runs.
 
 ## What's only tested
-- **Before the search:** reading the options and the patches, and passing them on.
+- **Before the search:** reading the options and the patches, deciding which names are the same
+  fabric, and passing them on. The proofs take the result as given.
 - **The choices:** which dead ends to condense, which attempts a fast forward shows, and how the time
   is shared among the shots, including `--pace`.
 - **After the shots:** the rest of the wording, the report on standard error, the tree's shape, and
-  all of the drawing and its timing.
+  all of the drawing and its timing. So is the rule that `--out` never replaces the list of patches.
 
 The solver is also compared with a plain recursive one. test/animation.py, which needs Python 3,
 reads the SVG itself, for 40 small puzzles and the three examples above. It compares the captions,
-the quilt, the tray and the tree with a search of its own, including when each mark comes and goes.
-It doesn't use a browser, so nothing tests how one plays the file, whether it's easy to read, or the
-colors that tell the kinds of shot apart.
+the quilt, the tray, the tree and the timeline with a search of its own, including when each mark
+comes and goes. It doesn't use a browser, so nothing tests how one plays the file, or whether it's
+easy to read.

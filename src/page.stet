@@ -20,7 +20,8 @@ const tray_area = Area { x: 24.0, y: 612.0, width: 1232.0, height: 156.0 }
 const timeline_area = Area { x: 24.0, y: 780.0, width: 1232.0, height: 6.0 }
 
 pub fn draw(puzzle: Puzzle, board: Storyboard) -> Text {
-  // No caller can have anything drawn that isn't so.
+  // The shots have to be true of the puzzle. That their counts of steps are those of the search is
+  // up to storyboard.make.
   proved require story.is_honest(puzzle, board.shots)
 
   title = "Watching a search backtrack"
