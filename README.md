@@ -80,7 +80,8 @@ indexes and arithmetic that the compiler can't prove safe are checked as it runs
 - **The choices:** which dead ends to condense, which attempts a fast forward shows, and how the time
   is shared among the shots, including `--pace`.
 - **After the shots:** the rest of the wording, the report on standard error, the tree's shape, and
-  all of the drawing and its timing. So is the rule that `--out` never replaces the list of patches.
+  all of the drawing and its timing.
+- **Saving:** that `--out` doesn't replace the list of patches.
 
 The solver is also compared with a plain recursive one. test/animation.py, which needs Python 3,
 reads the SVG itself, for 40 small puzzles and the three examples above. It compares the captions,
