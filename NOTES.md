@@ -1,20 +1,13 @@
 # Notes
 
 ## Open questions about the spec
-- **What is a step?** Here it's placing a patch or taking one back. An option that clashes is
-  crossed out without a step, and is counted separately.
-- **Is the "running time" the animation's or the solver's?** Here it's the animation's. The step
-  limit is what bounds the solver.
-- **Does a fabric match at a corner?** Here it doesn't: only two sides that share a seam touch.
 - **May a fabric's name have a `#`?** Here it always starts a comment. So `print #1` and `print #2`
   at the ends of lines are both "print", with no warning, which can lead to "no layout exists". The
   alternative is to require a space after a comment's `#`, which would break `#comment`.
-- **Should a spreadsheet's CSV be understood?** Here a row of headings is a patch, quotes are part
-  of a name, and empty cells are skipped. The alternative is to read real CSV.
+- **Should a spreadsheet's CSV be understood?** Here a row of headings is a patch, and quotes are
+  part of a name. The alternative is to read real CSV.
 - **Should the tree stay readable at any size?** Here it all fits one panel, with a row for every
   square, so at 5x5 its letters are too small to read. It could scroll, or leave out unused rows.
-- **Should a very large request be refused?** Here it isn't. A limit of 50 million steps can take
-  4 GB of memory, and `--time 10m --pace 10ms` can write an SVG of 200 MB.
 
 ## Rules that must always hold
 1. No patch is on the quilt twice.
@@ -26,6 +19,13 @@
 6. The solver takes no more steps than the limit, and the animation lasts the running time.
 
 ## Other rules
+- A step is placing a patch or taking one back. An option that clashes is crossed out without a
+  step, and is counted separately.
+- The running time is the animation's. The step limit is what bounds the solver.
+- Corners don't touch: only two sides that share a seam do.
+- Empty cells in the list are skipped.
+- A very large request isn't refused. A limit of 50 million steps can take 4 GB of memory, and
+  `--time 10m --pace 10ms` can write an SVG of 200 MB.
 - Squares are filled in reading order. Patches are tried in the order listed, each turning clockwise.
 - A turn that looks like an earlier one of the same patch isn't an option. Two identical patches are
   both tried, as a plain backtracker would. Patches are never flipped over.
