@@ -52,6 +52,41 @@ test "a fabric can't touch itself by being typed another way" with scenarios {
   })
 }
 
+// Runs the command on a list that it has to accept, and returns its report.
+fn report_for(list: Str, grid: Str) -> Text {
+  write_file("patches.txt", list)
+  run = run_command("patches.txt --grid {grid} --out quilt.svg")
+  expect run.exit_code == 0 and run.stdout == "" and read_file("quilt.svg") is not none
+  run.stderr
+}
+
+fn expect_refusal(list: Str, grid: Str, message: Str) {
+  write_file("patches.txt", list)
+  expect run_command("patches.txt --grid {grid} --out refused.svg") == refusal(message)
+  expect read_file("refused.svg") is none
+}
+
+test "a row of headings isn't a patch" with scenarios {
+  rows: List<Text> = [
+    "\u{feff}Top,Right,Bottom,Left",
+    "navy,red,red,red",
+    "red,gold,red,red",
+    "red,red,red,red",
+    "sage,red,red,navy",
+    "red,red,gold,red",
+    "red,red,red,sage",
+  ]
+  with_tool(() => {
+    report = report_for(rows.join("\r\n") + "\r\n", "3x2")
+    expect report.starts_with("No layout exists.") and report.ends_with("= 12,104 steps\n")
+    expect_refusal(
+      "left,top,right,bottom\nred,navy,gold,sage\n",
+      "1x1",
+      "line 1: the columns have to be in the order top, right, bottom, left",
+    )
+  })
+}
+
 test "a running time that's too short for the pace is pointed out" with scenarios {
   with_tool(() => {
     expect run_command("pair -g 2x1 -t 10s").stderr.ends_with("2 shown + 4 summarized = 6 steps\n")
