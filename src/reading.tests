@@ -83,6 +83,64 @@ test "two sides have the same fabric exactly when their names read the same" (se
   expect sides.map(side => sides.find(side)) == meant.map(which => meant.find(which))
 }
 
+const sides_in_order: List<Text> = ["top", "right", "bottom", "left"]
+
+// What can come between patches, or before the first.
+const fillers: List<Text> = ["", "", "\n", " \r\n", ",,,\n", "# top right bottom left\n"]
+
+fn pick(edit rng: random.Rng, among: [Text]) -> Text { among[rng.below(among.size)] }
+
+// A line with these names, in one of the ways that a teacher might write it.
+fn written(edit rng: random.Rng, names: [Text]) -> Text {
+  separator = pick(edit rng, [",", ", ", " ,,", " ", "\t "])
+  pick(edit rng, fillers) + names.join(separator) + pick(edit rng, ["\n", "\r\n", " # a, b\n"])
+}
+
+fn refusal_of(list: Str) -> Text? {
+  _ = parse_puzzle(list, one_square) catch mistake { return mistake.message() }
+  none
+}
+
+// The names of each patch's fabrics.
+fn read_back(list: Str) -> List<List<Text>> {
+  puzzle = parse_puzzle(list, one_square)
+  puzzle.patches.map(patch => {
+    [patch.top, patch.right, patch.bottom, patch.left].map(fabric => puzzle.fabrics[fabric])
+  })
+}
+
+test "the patches are the ones that were written, with or without headings" (seed: u64) {
+  names: List<Text> = sides_in_order + ["red", "tops"]
+  var rng = random.new(seed), meant = List<List<Text>>(), list = ""
+  for row in 0..4 {
+    // Any patch may be named for the sides, and the first may be nearly so.
+    var patch = copy sides_in_order
+    if rng.chance(0.5) { rng.shuffle(edit patch) }
+    while Set.of(patch) == Set.of(sides_in_order) and (row == 0 or rng.chance(0.7)) {
+      for _ in 0..=rng.below(4) { patch[rng.below(4)] = pick(edit rng, names) }
+    }
+
+    list += written(edit rng, patch)
+    meant.push(patch)
+  }
+
+  expect read_back(list) == meant
+
+  var headings = List<Text>()
+  for side in sides_in_order { headings.push(retyped(edit rng, side, unseen)) }
+  expect parse_puzzle(written(edit rng, headings) + list, one_square)
+    == parse_puzzle(list, one_square)
+}
+
+test "headings in any other order are refused" (seed: u64) {
+  var rng = random.new(seed), order = copy sides_in_order, headings = List<Text>()
+  while order == sides_in_order { rng.shuffle(edit order) }
+  for side in order { headings.push(retyped(edit rng, side, unseen)) }
+  above = written(edit rng, headings)
+  expect refusal_of(above + "a b c d")
+    == "line {above.count("\n")}: the columns have to be in the order top, right, bottom, left"
+}
+
 test "a line without four fabrics is refused" {
   expect parse_puzzle("a b c d\n\na b c", one_square) fails :not_four_fabrics(3, 3)
   expect parse_puzzle("a b c d e", one_square) fails :not_four_fabrics(1, 5)
