@@ -4,8 +4,8 @@
 - **May a fabric's name have a `#`?** Here it always starts a comment. So `print #1` and `print #2`
   at the ends of lines are both "print", with no warning, which can lead to "no layout exists". The
   alternative is to require a space after a comment's `#`, which would break `#comment`.
-- **Should a spreadsheet's CSV be understood?** Here a row of headings is a patch, and quotes are
-  part of a name. The alternative is to read real CSV.
+- **Should a spreadsheet's CSV be understood?** Here quotes are part of a name. The alternative is
+  to read real CSV.
 - **Should the tree stay readable at any size?** Here it all fits one panel, with a row for every
   square, so at 5x5 its letters are too small to read. It could scroll, or leave out unused rows.
 

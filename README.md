@@ -30,6 +30,9 @@ Write a patch on each line, as its top, right, bottom and left fabrics. They're 
     red navy red gold
     red, navy checks, calico, red
 
+The first line that has any names may be the headings `top,right,bottom,left`, in any letter case.
+They're refused in another order, and on a later line they're fabrics.
+
 A `#` starts a comment wherever it is, so write `print 2` and not `print #2`. A name may mention a
 color, and one of dots, stripes, checks, zigzag, crosses or plain.
 

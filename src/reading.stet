@@ -3,14 +3,19 @@ import unicode
 import ./quilt { Fabric, Grid, Length, Patch, Puzzle }
 import ./spelling
 
+const headings: List<Text> = ["top", "right", "bottom", "left"]
+
 pub type Mistake =
   | not_four_fabrics(line: Int, found: Int)
+  | headings_out_of_order(line: Int)
   | too_few_patches(needed: Int, found: Int)
 
 pub fn Mistake.message(self) -> Text {
   match self {
     :not_four_fabrics(line, found) =>
       "line {line}: a patch needs 4 fabrics (top, right, bottom, left), but this has {found}"
+    :headings_out_of_order(line) =>
+      "line {line}: the columns have to be in the order {headings.join(", ")}"
     :too_few_patches(needed, found) =>
       "the grid needs {needed.with_noun("patch", "patches")}, but the list has {found}"
   }
@@ -24,12 +29,18 @@ pub fn parse_grid(text: Str) -> Grid? {
 
 fn parse_length(digits: Str) -> Length? { Length.of(try digits.parse_digits(10)) }
 
-// Reads a patch from each line. A # starts a comment.
+// Reads a patch from each line, below any headings. A # starts a comment.
 pub fn parse_puzzle(text: Str, grid: Grid) -> Puzzle {
-  var patches = List<Patch>(), shelf = Shelf {}
+  var patches = List<Patch>(), shelf = Shelf {}, is_first_row = true
   for index, line in text.trim_prefix("\u{feff}").lines() {
     names = fabric_names(line.cut('#').0)
     if names.is_empty() { continue }
+    if replace(edit is_first_row, false) {
+      keys = names.map(name => spelling.key(name))
+      if keys == headings { continue }
+      if keys.sorted() == headings.sorted() { fail Mistake.headings_out_of_order(index + 1) }
+    }
+
     [top, right, bottom, left] = names else fail Mistake.not_four_fabrics(index + 1, names.size)
     patches.push(Patch {
       top: shelf.fabric(top),
