@@ -87,6 +87,23 @@ test "a row of headings isn't a patch" with scenarios {
   })
 }
 
+test "quotes around a name aren't part of it" with scenarios {
+  with_tool(() => {
+    expect report_for(`"red","red","red","red"` + "\nred,red,red,red\n", "2x1")
+      .starts_with("No layout exists.")
+    expect_refusal(
+      "red navy gold sage\n\"sea foam\" red red\n",
+      "2x1",
+      "line 2: a patch needs 4 fabrics (top, right, bottom, left), but this has 3",
+    )
+    expect_refusal(
+      "red, navy, gold, sage\nred, navy, gold, \"sage\n",
+      "2x1",
+      "line 2: a name's opening quote isn't closed on this line",
+    )
+  })
+}
+
 test "a running time that's too short for the pace is pointed out" with scenarios {
   with_tool(() => {
     expect run_command("pair -g 2x1 -t 10s").stderr.ends_with("2 shown + 4 summarized = 6 steps\n")
