@@ -90,10 +90,25 @@ const fillers: List<Text> = ["", "", "\n", " \r\n", ",,,\n", "# top right bottom
 
 fn pick(edit rng: random.Rng, among: [Text]) -> Text { among[rng.below(among.size)] }
 
+fn in_quotes(edit rng: random.Rng, name: Str) -> Text {
+  "{sprinkle(edit rng, unseen)}\"{name.replace(`"`, `""`)}\"{sprinkle(edit rng, unseen)}"
+}
+
 // A line with these names, in one of the ways that a teacher might write it.
 fn written(edit rng: random.Rng, names: [Text]) -> Text {
-  separator = pick(edit rng, [",", ", ", " ,,", " ", "\t "])
-  pick(edit rng, fillers) + names.join(separator) + pick(edit rng, ["\n", "\r\n", " # a, b\n"])
+  separator = pick(edit rng, [",", ", ", " ,,", `,"",`, " ", "\t "])
+  var cells = List<Text>()
+  for at, name in names {
+    needs_quotes = name.trim().starts_with(`"`)
+      or name.has(',')
+      or name.has('#')
+      or (name.has(' ') and not separator.has(','))
+      or (at == 0 and name.contains(` "`))  // Until a comma comes, that could open another name.
+    cells.push(if needs_quotes or rng.chance(0.3) { in_quotes(edit rng, name) } else { name })
+  }
+
+  ending = pick(edit rng, ["\n", "\r\n", " # a, b\n", "# 2\" wide, \"old\n", " #\r\n"])
+  pick(edit rng, fillers) + cells.join(separator) + ending
 }
 
 fn refusal_of(list: Str) -> Text? {
@@ -139,6 +154,55 @@ test "headings in any other order are refused" (seed: u64) {
   above = written(edit rng, headings)
   expect refusal_of(above + "a b c d")
     == "line {above.count("\n")}: the columns have to be in the order top, right, bottom, left"
+}
+
+// Four different names, full of the characters that mean something in a list.
+fn awkward_names(edit rng: random.Rng) -> List<Text> {
+  var names = List<Text>()
+  for side in 0..4 {
+    var name = "{side}"
+    for _ in 0..rng.below(5) {
+      piece = pick(edit rng, ["x", "é", " ", ",", "#", `"`])
+      name = if rng.chance(0.5) { piece + name } else { name + piece }
+    }
+
+    names.push(name)
+  }
+
+  names
+}
+
+test "any name is read whole, in quotes or not" (seed: u64) {
+  var rng = random.new(seed)
+  for _ in 0..10 {
+    names = awkward_names(edit rng)
+    expect read_back(written(edit rng, names)) == [names.map(name => name.words().list().join(" "))]
+  }
+}
+
+test "a quote that isn't closed, or has more after it, is refused" (seed: u64) {
+  var rng = random.new(seed), cells = awkward_names(edit rng)
+  for edit cell in cells { cell = in_quotes(edit rng, cell) }
+  separator = pick(edit rng, [",", ", ", " "])
+  spoiled = rng.below(4)
+
+  unclosed = cells[..spoiled] + [`"sea ""foam"", # 2`]
+  expect refusal_of("a b c d\n{unclosed.join(separator)}\n\" b c d")
+    == "line 2: a name's opening quote isn't closed on this line"
+
+  cells[spoiled] += if separator.has(',') { pick(edit rng, ["x", " x", ` "x"`]) } else { "x" }
+  expect refusal_of("a b c d\n{cells.join(separator)}")
+    == "line 2: a name goes on after its closing quote"
+}
+
+test "commas divide a line unless they're all in quotes or a comment" {
+  expect read_back(`red "a, b" "c," "d, e" # f, g`) == [["red", "a, b", "c,", "d, e"]]
+  expect read_back(`the "old" red, 2" dots, c, d`) == [[`the "old" red`, `2" dots`, "c", "d"]]
+  expect read_back(each(`dots 2 ", b, c, d`, `dots 2 ", "b", c, d`, `dots 2 ", b, c, "d"`))
+    == [[`dots 2 "`, "b", "c", "d"]]
+
+  // Splitting these at their commas would give four names, which nobody meant.
+  expect refusal_of(each(`red "a, b, c, d" gold`, `red "a, b"x "c, d" "e, f"`)) is not none
 }
 
 test "a line without four fabrics is refused" {
