@@ -4,8 +4,10 @@
 - **May a fabric's name have a `#`?** Here it always starts a comment. So `print #1` and `print #2`
   at the ends of lines are both "print", with no warning, which can lead to "no layout exists". The
   alternative is to require a space after a comment's `#`, which would break `#comment`.
-- **Should a spreadsheet's CSV be understood?** Here quotes are part of a name. The alternative is
-  to read real CSV.
+- **Which divides a line that reads both ways?** `red "a, b, c, d" gold sage` is four names by its
+  spaces, and four others by its commas. Here, until a line's first dividing comma, a word that
+  begins with a quote is taken as a quoted name if the quote is closed. So a first name such as
+  `dots 2 "`, with a space before its quote, needs quotes itself if another quote follows it.
 - **Should the tree stay readable at any size?** Here it all fits one panel, with a row for every
   square, so at 5x5 its letters are too small to read. It could scroll, or leave out unused rows.
 
@@ -17,13 +19,17 @@
    presented as that.
 5. The reason given for a retreat is the real one.
 6. The solver takes no more steps than the limit, and the animation lasts the running time.
+7. The puzzle that's solved is the one that was written: no patch is added, and no name is split or
+   cut short without a refusal, beyond a comment as README.md describes it.
+8. Putting quotes around names, or headings above the list, never changes the animation.
 
 ## Other rules
 - A step is placing a patch or taking one back. An option that clashes is crossed out without a
   step, and is counted separately.
 - The running time is the animation's. The step limit is what bounds the solver.
 - Corners don't touch: only two sides that share a seam do.
-- Empty cells in the list are skipped.
+- Empty cells in the list are skipped, and so is `""`. Spacing is tidied inside quotes as it is
+  outside them, and invisible characters beside the quotes are ignored.
 - A very large request isn't refused. A limit of 50 million steps can take 4 GB of memory, and
   `--time 10m --pace 10ms` can write an SVG of 200 MB.
 - Squares are filled in reading order. Patches are tried in the order listed, each turning clockwise.

@@ -26,14 +26,20 @@ The search keeps every step, at about 80 bytes each, and ten million steps on 5x
 ## The patches
 Write a patch on each line, as its top, right, bottom and left fabrics. They're lettered from A.
 
-    # Use commas if a name has several words.
+    # Use commas or quotes if a name has several words.
     red navy red gold
     red, navy checks, calico, red
+    "red, dark" "navy checks" "print #2" gold
+
+A list can be a spreadsheet's CSV file. Commas divide a line if it has one outside quotes and
+comments, and otherwise spaces do. A name that begins with `"` runs to its closing quote, and within
+it `""` is one quote. It's refused if that quote is missing, or if more of the name follows it. A
+quote later in a name, as in `2" stripes`, is an ordinary character.
 
 The first line that has any names may be the headings `top,right,bottom,left`, in any letter case.
 They're refused in another order, and on a later line they're fabrics.
 
-A `#` starts a comment wherever it is, so write `print 2` and not `print #2`. A name may mention a
+A `#` starts a comment anywhere outside quotes, so write `"print #2"`. A name may mention a
 color, and one of dots, stripes, checks, zigzag, crosses or plain.
 
 There can be more patches than squares. The search seldom has to retreat unless one fabric is on

@@ -1,17 +1,19 @@
 // Reads what the teacher supplies: the size of the grid, and the list of patches.
-import unicode
+import ./cells
 import ./quilt { Fabric, Grid, Length, Patch, Puzzle }
 import ./spelling
 
 const headings: List<Text> = ["top", "right", "bottom", "left"]
 
 pub type Mistake =
+  | bad_line(line: Int, flaw: cells.Flaw)
   | not_four_fabrics(line: Int, found: Int)
   | headings_out_of_order(line: Int)
   | too_few_patches(needed: Int, found: Int)
 
 pub fn Mistake.message(self) -> Text {
   match self {
+    :bad_line(line, flaw) => "line {line}: {flaw.message}"
     :not_four_fabrics(line, found) =>
       "line {line}: a patch needs 4 fabrics (top, right, bottom, left), but this has {found}"
     :headings_out_of_order(line) =>
@@ -29,11 +31,11 @@ pub fn parse_grid(text: Str) -> Grid? {
 
 fn parse_length(digits: Str) -> Length? { Length.of(try digits.parse_digits(10)) }
 
-// Reads a patch from each line, below any headings. A # starts a comment.
+// Reads a patch from each line, below any headings.
 pub fn parse_puzzle(text: Str, grid: Grid) -> Puzzle {
   var patches = List<Patch>(), shelf = Shelf {}, is_first_row = true
   for index, line in text.trim_prefix("\u{feff}").lines() {
-    names = fabric_names(line.cut('#').0)
+    names = cells.names(line) catch flaw { fail Mistake.bad_line(index + 1, flaw) }
     if names.is_empty() { continue }
     if replace(edit is_first_row, false) {
       keys = names.map(name => spelling.key(name))
@@ -52,12 +54,6 @@ pub fn parse_puzzle(text: Str, grid: Grid) -> Puzzle {
 
   if patches.size < grid.squares() { fail Mistake.too_few_patches(grid.squares(), patches.size) }
   Puzzle { grid, patches, fabrics: shelf.names }
-}
-
-// Names are separated by commas if the line has any, which lets a name have several words.
-fn fabric_names(line: Str) -> List<Text> {
-  parts = if line.has(',') { line.split(',').list() } else { unicode.words(line) }
-  parts.map(part => unicode.words(part).join(" ")).filter(name => not spelling.key(name).is_empty())
 }
 
 // The fabrics that have been named so far, each spelled as it was the first time.

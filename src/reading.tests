@@ -1,4 +1,5 @@
 import random
+import unicode
 
 const one_square = Grid { columns: 1, rows: 1 }
 
@@ -187,7 +188,16 @@ test "a quote that isn't closed, or has more after it, is refused" (seed: u64) {
   spoiled = rng.below(4)
 
   unclosed = cells[..spoiled] + [`"sea ""foam"", # 2`]
-  expect refusal_of("a b c d\n{unclosed.join(separator)}\n\" b c d")
+
+  // That comma is in no pair of quotes, so it divides the line, and names before it run together.
+  flaw = if separator == " " and spoiled > 0 {
+    "a name goes on after its closing quote"
+  } else {
+    "a name's opening quote isn't closed on this line"
+  }
+
+  expect refusal_of("a b c d\n{unclosed.join(separator)}\n\" b c d") == "line 2: {flaw}"
+  expect refusal_of("a b c d\n{cells[..spoiled].join(separator)}{separator}\"sea foam")
     == "line 2: a name's opening quote isn't closed on this line"
 
   cells[spoiled] += if separator.has(',') { pick(edit rng, ["x", " x", ` "x"`]) } else { "x" }

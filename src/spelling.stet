@@ -13,13 +13,25 @@ pub fn words(name: Str) -> List<Text> {
     .map(word => "{word}")
 }
 
-// Text that's pasted from a document can have zero-width spaces, soft hyphens and the like.
+// Whether there's nothing to see in the text.
+pub fn is_blank(text: Str) -> Bool { trim_start(text).is_empty() }
+
+// The text from its first visible character on.
+pub fn trim_start(text: Str) -> Str {
+  unicode.split_prefix_where(text, char => char.is_space() or is_invisible(char)).1
+}
+
 fn visible(text: Str) -> Text {
   var kept = ""
   for char in text.chars {
-    is_tag = char is '\u{e0020}'..='\u{e007f}'  // These choose which flag an emoji shows.
-    if is_tag or not unicode.is_default_ignorable(char) { kept.push_char(char) }
+    if not is_invisible(char) { kept.push_char(char) }
   }
 
   kept
+}
+
+// Text that's pasted from a document can have zero-width spaces, soft hyphens and the like.
+fn is_invisible(char: Char) -> Bool {
+  is_tag = char is '\u{e0020}'..='\u{e007f}'  // These choose which flag an emoji shows.
+  unicode.is_default_ignorable(char) and not is_tag
 }

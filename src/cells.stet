@@ -1,0 +1,73 @@
+// Divides a line of the list into names. It's looser than CSV, since a line may be divided by
+// spaces, may end in a comment, and may have a quote within a name.
+import scan { Scanner }
+import unicode
+import ./spelling
+
+pub table Flaw     | message: Str {
+  unclosed_quote   | "a name's opening quote isn't closed on this line"
+  more_after_quote | "a name goes on after its closing quote"
+}
+
+// The line's names, with their spacing tidied, and without its empty cells or its comment.
+pub fn names(line: Str) -> List<Text> {
+  divider = divider_of(line)
+  var scanner = scan.new(line), found = List<Text>()
+  loop {
+    name = read_cell(edit scanner, divider)
+    if not spelling.is_blank(name) { found.push(unicode.words(name).join(" ")) }
+    if scanner.next() is none | some('#') { return found }
+  }
+}
+
+type Divider = commas | spaces
+
+// Commas divide a line if it has one outside quotes and before any comment. Until one is found,
+// any word might be a name, and so might be in quotes.
+fn divider_of(line: Str) -> Divider {
+  var scanner = scan.new(line)
+  loop {
+    quoted = read_quoted(edit scanner) else ""
+    bare = read_bare(edit scanner, :spaces)
+
+    // In `dots 2 ", red, red, "red"`, the second quote opens a name and doesn't close one.
+    opens_a_name = unicode.trim(quoted).ends_with(",") and not spelling.is_blank(bare)
+    if bare.has(',') or opens_a_name { return :commas }
+    if scanner.next() is none | some('#') { return :spaces }
+  }
+}
+
+fn read_cell(edit scanner: Scanner, divider: Divider) -> Text {
+  quoted = read_quoted(edit scanner)
+  bare = read_bare(edit scanner, divider)
+  if quoted is some(name) {
+    if not spelling.is_blank(bare) { fail Flaw.more_after_quote }
+    return name
+  }
+
+  if spelling.trim_start(bare).starts_with(`"`) { fail Flaw.unclosed_quote }
+  bare
+}
+
+// Reads up to the next divider or #.
+fn read_bare(edit scanner: Scanner, divider: Divider) -> Text {
+  scanner.eat_chars_while(char => {
+    char != '#' and if divider is :commas { char != ',' } else { not char.is_space() }
+  })
+}
+
+// Skips any spaces, and reads a name in quotes. If either quote is missing, it reads no further.
+fn read_quoted(edit scanner: Scanner) -> Text? {
+  _ = scanner.eat_chars_while(char => char.is_space())
+  var ahead = scan.new(spelling.trim_start(scanner.rest)), name = ""
+  if not ahead.eat(`"`) { return none }
+  loop {
+    name += ahead.eat_until('"')
+    if not ahead.eat(`"`) { return none }
+    if not ahead.eat(`"`) { break }
+    name += `"`
+  }
+
+  scanner = ahead
+  name
+}
