@@ -104,6 +104,23 @@ test "quotes around a name aren't part of it" with scenarios {
   })
 }
 
+test "a # doesn't silently cut a name short" with scenarios {
+  rows: List<Text> = [
+    "#my prints",
+    `print, print, print, "print #1"  # A, the "old" one`,
+    `print print print "print #2" #`,
+    `"red, dark", 2" stripes, "2"" stripes", print`,
+  ]
+  with_tool(() => {
+    expect report_for(rows.join("\n") + "\n", "3x1").starts_with("Finished in 3 steps.")
+    expect_refusal(
+      "print, print, print, print #1\nprint, print, print, print #2\n",
+      "2x1",
+      "line 1: put a name that has a # in quotes, or put a space after the # to start a comment",
+    )
+  })
+}
+
 test "a running time that's too short for the pace is pointed out" with scenarios {
   with_tool(() => {
     expect run_command("pair -g 2x1 -t 10s").stderr.ends_with("2 shown + 4 summarized = 6 steps\n")
