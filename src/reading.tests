@@ -215,6 +215,41 @@ test "commas divide a line unless they're all in quotes or a comment" {
   expect refusal_of(each(`red "a, b, c, d" gold`, `red "a, b"x "c, d" "e, f"`)) is not none
 }
 
+test "all that's on a line is read or refused, but for a comment" (seed: u64) {
+  var rng = random.new(seed)
+  for _ in 0..20 {
+    // Any of the names may have a #, and what follows the last might pass for a comment.
+    var names: List<Text> = ["a", "b", "c", "d"]
+    for edit name in names {
+      while rng.chance(0.3) {
+        name += pick(edit rng, ["#", "#", "1", " ", "\t", "\u{a0}", "\u{200b}"])
+      }
+    }
+
+    line = names.join(pick(edit rng, [",", ", ", " "]))
+    (before, after) = line.cut('#')
+    next = (after else "").chars.first() else ' '
+    if not next.is_space() {
+      expect refusal_of("\n{line}")
+        == "line 2: put a name that has a # in quotes, or put a space after the # to start a comment"
+    } else if refusal_of(before) is none {
+      expect spelling.key(read_back(line)[0].join("")) == spelling.key(before.replace(",", ""))
+    } else {
+      expect refusal_of(line) == refusal_of(before)
+    }
+  }
+}
+
+test "a line that begins with # is a comment, whatever follows" (comment: Text) {
+  indent = each("", " \t", "\u{a0}", "\u{feff}")
+  expect read_back("a b c d\n{indent}#{comment.replace("\n", " ")}") == [["a", "b", "c", "d"]]
+}
+
+test "a # after a quoted name or an empty cell needs its space too" {
+  expect refusal_of(each(`a b c "d"#1`, `a, b, c, "d" #1`, `"" #1`, ",#1"))
+    == "line 1: put a name that has a # in quotes, or put a space after the # to start a comment"
+}
+
 test "a line without four fabrics is refused" {
   expect parse_puzzle("a b c d\n\na b c", one_square) fails :not_four_fabrics(3, 3)
   expect parse_puzzle("a b c d e", one_square) fails :not_four_fabrics(1, 5)
