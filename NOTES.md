@@ -1,9 +1,6 @@
 # Notes
 
 ## Open questions about the spec
-- **May a fabric's name have a `#`?** Here it always starts a comment. So `print #1` and `print #2`
-  at the ends of lines are both "print", with no warning, which can lead to "no layout exists". The
-  alternative is to require a space after a comment's `#`, which would break `#comment`.
 - **Which divides a line that reads both ways?** `red "a, b, c, d" gold sage` is four names by its
   spaces, and four others by its commas. Here, until a line's first dividing comma, a word that
   begins with a quote is taken as a quoted name if the quote is closed. So a first name such as

@@ -39,8 +39,11 @@ quote later in a name, as in `2" stripes`, is an ordinary character.
 The first line that has any names may be the headings `top,right,bottom,left`, in any letter case.
 They're refused in another order, and on a later line they're fabrics.
 
-A `#` starts a comment anywhere outside quotes, so write `"print #2"`. A name may mention a
-color, and one of dots, stripes, checks, zigzag, crosses or plain.
+A line that begins with `#` is a comment. Elsewhere outside quotes, a `#` starts one if a space or the
+line's end follows it, and is refused otherwise. So write `"print #2"` for a name, and `# old` for a
+comment.
+
+A name may mention a color, and one of dots, stripes, checks, zigzag, crosses or plain.
 
 There can be more patches than squares. The search seldom has to retreat unless one fabric is on
 about half of the sides, and it retreats further if an awkward patch comes late in the list.

@@ -7,17 +7,23 @@ import ./spelling
 pub table Flaw     | message: Str {
   unclosed_quote   | "a name's opening quote isn't closed on this line"
   more_after_quote | "a name goes on after its closing quote"
+  stray_hash       | "put a name that has a # in quotes, or put a space after the # to start a comment"
 }
 
 // The line's names, with their spacing tidied, and without its empty cells or its comment.
 pub fn names(line: Str) -> List<Text> {
+  if spelling.trim_start(line).starts_with("#") { return [] }
   divider = divider_of(line)
   var scanner = scan.new(line), found = List<Text>()
   loop {
     name = read_cell(edit scanner, divider)
     if not spelling.is_blank(name) { found.push(unicode.words(name).join(" ")) }
-    if scanner.next() is none | some('#') { return found }
+    if scanner.next() is none | some('#') { break }
   }
+
+  // Anything that's left comes after a #.
+  if scanner.peek() is some(char) and not char.is_space() { fail Flaw.stray_hash }
+  found
 }
 
 type Divider = commas | spaces

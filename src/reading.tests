@@ -262,6 +262,6 @@ test "there have to be enough patches to fill the grid" {
 }
 
 test "any comment is ignored" (comment: Text) {
-  expect parse_puzzle("a b c d #{comment.replace("\n", " ")}", one_square).fabrics
+  expect parse_puzzle("a b c d # {comment.replace("\n", " ")}", one_square).fabrics
     == ["a", "b", "c", "d"]
 }
