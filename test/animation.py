@@ -606,7 +606,19 @@ def films():
         yield film
 
 
+def check_h_and_i():
+    """Fourteen seconds into the sampler, H and a faded I lie on their sides."""
+    film = Film(example("sampler.txt"), 3, 3, 100_000, 90)
+    shapes, squares = on_screen(film.quilt, 14_000), quilt_squares(film)
+    shapes += [part for shape in shapes for part in shape.parts]
+    for square, words, degrees in [(6, "H", 270), (8, "I", 90)]:
+        here = [shape for shape in shapes if squares[square - 1].holds(shape.at)]
+        assert [patch.degrees for patch in only(here, "patch")] == [degrees]
+        assert [text.degrees for text in only(here, "text") if text.value == words] == [0], words
+
+
 def main():
+    check_h_and_i()
     for film in films():
         check_patches(film)
         check_fabrics(film)

@@ -1,4 +1,5 @@
 """Reads an animated SVG as a flat list of shapes, each with its place and its time on screen."""
+import cmath
 import math
 import re
 import xml.etree.ElementTree as ET
@@ -21,6 +22,7 @@ class Shape:
     end: float = FOREVER
     moves: tuple = ()  # (kind, begin, end, from, to) for each animation that carries it
     node: object = None  # the group with a title that it's in
+    parts: tuple = ()  # the shapes that a patch is made of
 
     @property
     def tip(self):
@@ -92,8 +94,8 @@ def timed(element, outer):
 
 
 def moved(outer, x, y):
-    assert outer.degrees == 0
-    return replace(outer, x=outer.x + outer.scale * x, y=outer.y + outer.scale * y)
+    offset = complex(x, y) * cmath.rect(outer.scale, math.radians(outer.degrees))
+    return replace(outer, x=outer.x + offset.real, y=outer.y + offset.imag)
 
 
 def transformed(element, outer):
@@ -122,7 +124,8 @@ def flatten(element, outer, by_id):
     if tag == "use" and element.get("href").startswith("#patch"):
         assert shape.degrees % 90 == 0
         choice = numbers(element.get("href"))[0], int(shape.degrees) // 90
-        yield replace(shape, kind="patch", value=choice)
+        parts = tuple(flatten(by_id[element.get("href")[1:]], shape, by_id))
+        yield replace(shape, kind="patch", value=choice, parts=parts)
     elif tag == "use":
         yield from flatten(by_id[element.get("href")[1:]], shape, by_id)
     elif tag == "text":
