@@ -188,6 +188,20 @@ def check_patches(film):
         assert film.by_id[f"patch{patch}"].find(picture.SVG + "text").text == letter((patch, 0))
 
 
+def check_letters(film):
+    """No text anywhere is turned, and each patch has its own letter, which comes and goes and
+    travels with it."""
+    for at, shape in enumerate(film.shapes):
+        for text in only([shape, *shape.parts], "text"):
+            assert text.degrees == 0 and all(move[0] != "rotate" for move in text.moves), text.value
+        if shape.kind == "patch":
+            button, label = film.shapes[at + 1 : at + 3]
+            assert label.value == letter(shape.value) and near(button.at, shape.at)
+            assert math.dist(label.at, button.at) < button.scale * button.size("width") / 2
+            assert label.span == button.span == shape.span
+            assert label.moves == tuple(move for move in shape.moves if move[0] != "rotate")
+
+
 def check_fabrics(film):
     """The legend names each fabric beside its swatch, and red and navy look it."""
     looks = set()
@@ -621,6 +635,7 @@ def main():
     check_h_and_i()
     for film in films():
         check_patches(film)
+        check_letters(film)
         check_fabrics(film)
         check_timing(film)
         check_timeline(film)
