@@ -19,6 +19,7 @@
 7. The puzzle that's solved is the one that was written: no patch is added, and no name is split or
    cut short without a refusal, beyond a comment as README.md describes it.
 8. Putting quotes around names, or headings above the list, never changes the animation.
+9. Wherever a patch is at rest, its letter is upright.
 
 ## Other rules
 - A step is placing a patch or taking one back. An option that clashes is crossed out without a

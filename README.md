@@ -50,7 +50,8 @@ about half of the sides, and it retreats further if an awkward patch comes late 
 
 ## The picture
 - **The quilt** shows each patch arrive or leave. At a retreat, it marks the square where the search
-  is stuck and the seams to blame.
+  is stuck and the seams to blame. A patch's letter stays upright, and its arrowhead points to the
+  side that was listed as its top.
 - **The tree** has a row for each square, and a thick line for what's on the quilt now. A triangle
   stands for condensed dead ends. Point at a node to read why it failed.
 - **The tray** has the options for the square in hand, with those that clash crossed out.

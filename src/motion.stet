@@ -48,20 +48,29 @@ pub fn slide_in(span: Span, distance: F64, content: Html) -> Html {
 pub data Pose { center: Point, degrees: Int, scale: F64 }
 
 // Carries `content` from `home` to `place` during `arrival`, and back during any `departure`.
-pub fn visit(home: Pose, place: Pose, arrival: Span, departure: Span?, content: Html) -> Html {
+// `label` goes along on top of it, but stays upright.
+pub fn visit(
+  home: Pose,
+  place: Pose,
+  arrival: Span,
+  departure: Span?,
+  content: Html,
+  label: Html,
+) -> Html {
   var nested = copy content
   for kind in Transform.all {
     (from, to) = (kind.value(home), kind.value(place))
     var moves: List<Html> = [ease(kind, from, to, arrival)]
     if departure is some(span) { moves.push(ease(kind, to, from, span)) }
     nested = "<g transform='{kind.name}({to})'>{moves}{nested}</g>"
+    if kind is :rotate { nested = Html.join([nested, label]) }
   }
 
   nested
 }
 
 // From the innermost to the outermost.
-type Transform = scale | rotate | translate
+type Transform = rotate | scale | translate
 
 fn Transform.value(self, pose: Pose) -> Text {
   match self {

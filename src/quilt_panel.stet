@@ -64,7 +64,8 @@ fn QuiltPanel.patch(self, stay: Stay, tray: Tray) -> Html {
 
   departure = stay.removed.map(span => span.part(lifting, 100))
   shape: Html = "<use href='#patch{stay.choice.patch}'/>"
-  trip = motion.visit(in_tray, on_quilt, stay.placed.part(0, landing), departure, shape)
+  button = fabrics.button(stay.choice.patch, Point { x: 0.0, y: 0.0 }, fabrics.patch_size)
+  trip = motion.visit(in_tray, on_quilt, stay.placed.part(0, landing), departure, shape, button)
   motion.between(stay.placed.start, stay.removed?.end, trip)
 }
 

@@ -97,6 +97,10 @@ class Film:
         self.tree = self.panel("Search tree")
         self.shots = self.read_shots()
 
+        # These are the two shapes after each patch, which check_letters looks at.
+        starts = [at for at, shape in enumerate(self.shapes) if shape.kind == "patch"]
+        self.buttons = {shape for at in starts for shape in self.shapes[at + 1 : at + 3]}
+
     def panel(self, words):
         """The shapes in the panel that always shows these words."""
         [label] = [text for text in self.shapes if text.value == words and text.span == (0, FOREVER)]
@@ -185,12 +189,11 @@ def check_patches(film):
             xs, ys = zip(*picture.points(triangle.get("d")))
             drawn[side_toward(sum(xs), sum(ys))] = film.fabric(triangle)
         assert drawn == dict(enumerate(sides))
-        assert film.by_id[f"patch{patch}"].find(picture.SVG + "text").text == letter((patch, 0))
 
 
 def check_letters(film):
     """No text anywhere is turned, and each patch has its own letter, which comes and goes and
-    travels with it."""
+    travels with it. An arrowhead points out from the button, to show how the patch is turned."""
     for at, shape in enumerate(film.shapes):
         for text in only([shape, *shape.parts], "text"):
             assert text.degrees == 0 and all(move[0] != "rotate" for move in text.moves), text.value
@@ -200,6 +203,10 @@ def check_letters(film):
             assert math.dist(label.at, button.at) < button.scale * button.size("width") / 2
             assert label.span == button.span == shape.span
             assert label.moves == tuple(move for move in shape.moves if move[0] != "rotate")
+
+            tip = shape.parts[-1]
+            assert side_toward(tip.x - shape.x, tip.y - shape.y) == shape.value[1]
+            assert math.dist(tip.at, shape.at) > button.scale * button.size("width") / 2
 
 
 def check_fabrics(film):
@@ -227,7 +234,7 @@ def check_timing(film):
     assert ("faster than --pace" in film.report) == (film.length < 1000 * total), film.report
 
     # The timeline's marker moves for the whole time. All else has come to rest by the ending.
-    [marker] = [box for box in only(film.shapes, "box") if box.moves]
+    [marker] = [box for box in only(film.shapes, "box") if box.moves and box not in film.buttons]
     assert [move[1:3] for move in marker.moves] == [(0, film.length)]
     rest = film.shots[-1].begin
     for shape in film.shapes:
@@ -238,7 +245,7 @@ def check_timing(film):
 def check_timeline(film):
     """Each shot has a stripe where the marker is as it begins, in its caption's color. Placements,
     retreats and summaries each have a color of their own."""
-    [marker] = [box for box in only(film.shapes, "box") if box.moves]
+    [marker] = [box for box in only(film.shapes, "box") if box.moves and box not in film.buttons]
     [(_, _, _, (offset, _), _)] = marker.moves
     stripes = [box for box in only(film.shapes, "box") if box.y == marker.y and box is not marker]
     texts = {(text.value, text.span): text for text in only(film.shapes, "text")}
@@ -421,6 +428,7 @@ def check_fast_forward(film, shot, marks):
 def check_quilt_marks(film):
     squares = quilt_squares(film)
     unclaimed = {shape for shape in film.quilt if not shape.moves and shape.span != (0, FOREVER)}
+    unclaimed -= film.buttons
     for shot in film.shots:
         marks = [shape for shape in film.quilt if shape in unclaimed and shot.covers(shape)]
         unclaimed -= set(marks)
