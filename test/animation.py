@@ -639,8 +639,17 @@ def check_h_and_i():
         assert [text.degrees for text in only(here, "text") if text.value == words] == [0], words
 
 
+def check_large_tree():
+    """The tree's letters can be read at 5x5."""
+    film = Film(example("large.txt"), 5, 5, 100_000, 90)
+    assert film.report.endswith("55 shown + 242 summarized = 297 steps\n"), film.report
+    sizes = [text.size("font-size") for text in only(film.tree, "text") if text in film.buttons]
+    assert min(sizes) >= 9, min(sizes)
+
+
 def main():
     check_h_and_i()
+    check_large_tree()
     for film in films():
         check_patches(film)
         check_letters(film)
