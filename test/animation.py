@@ -36,6 +36,14 @@ CASES = {
     "quilt: an innocent neighbor",
     "quilt: several glimpses",
     "tree: a number with a comma",
+    "tree: folded, Finished",
+    "tree: folded, Undecided",
+    "tree: folded, at 13 squares",
+    "tree: folded, a trunk of 2",
+    "tree: folded, a summary just after the trunk",
+    "tree: whole, at 12 squares",
+    "tree: whole, a trunk of 1",
+    "tree: whole, no retreat",
 }
 
 
@@ -511,13 +519,36 @@ def check_tray(film):
         check_tray_marks(film, shot, slots, on_screen(marks, shot.begin))
 
 
-def tree_rows(film):
-    """Returns how far down each row is. There's a labeled one for the start and for each square."""
+def folded_squares(film):
+    """How many squares have to share the row below the start, or 0 if each has its own."""
+    squares, trunk = film.columns * film.rows, model.trunk(film.history)
+    retreats = len(film.history) - 1 > len(film.history[-1])
+    cases = {
+        (True, True, True): {
+            f"folded, {film.ending}": True,
+            "folded, at 13 squares": squares == 13,
+            "folded, a trunk of 2": trunk == 2,
+            "folded, a summary just after the trunk": film.shots[trunk + 1].kind == "summary",
+        },
+        (False, True, True): {"whole, at 12 squares": squares == 12},
+        (True, False, True): {"whole, no retreat": True},
+        (True, True, False): {"whole, a trunk of 1": trunk == 1},
+    }
+    conditions = squares > 12, retreats, trunk >= 2
+    seen.update(f"tree: {case}" for case, is_met in cases.get(conditions, {}).items() if is_met)
+    return trunk if all(conditions) else 0
+
+
+def tree_rows(film, folded):
+    """Returns how far down the start and each square are. Their rows are labeled, and share the
+    panel's height."""
     rows = sorted(box.y - 0.5 for box in only(film.tree, "box") if box.size("height") == 1)
-    names = ["start"] + [f"square {at + 1}" for at in range(film.columns * film.rows)]
+    names = ["start"] + ([f"squares 1–{folded}"] if folded else [])
+    names += [f"square {at + 1}" for at in range(folded, film.columns * film.rows)]
     labels = {text.value: row_at(rows, text.y) for text in film.tree if text.value in names}
     assert len(rows) == len(names) and labels == {words: row for row, words in enumerate(names)}
-    return rows
+    assert all(abs(below - above - 388 / len(rows)) < 0.05 for above, below in zip(rows, rows[1:]))
+    return rows[:1] + rows[1:2] * max(folded - 1, 0) + rows[1:]
 
 
 def row_at(rows, y):
@@ -554,9 +585,26 @@ def check_triangle(shot, parts, rows):
         seen.add("tree: a number with a comma")
 
 
+def check_trunk(film, shots, nodes, y):
+    """The folded row grows by a cell as each of its squares is filled, along a track, which
+    this returns."""
+    cells = [parts[0] for parts in nodes]
+    for shot, (cell, *others) in zip(shots, nodes):
+        assert shot.kind == "placement" and cell.kind == "box" and near(cell.at, (cell.x, y)), shot
+        assert cell.span == (shot.begin, FOREVER) and cell.tip == f"{shot.headline} {shot.detail}", shot
+        assert [ring.span for ring in others] == [(shot.begin, shot.end)], shot
+    assert all(right.x - left.x >= left.size("width") for left, right in zip(cells, cells[1:]))
+
+    fixed = [box for box in only(film.tree, "box")[1:] if box.span == (0, FOREVER)]
+    [track] = [box for box in fixed if box.size("height") > 1 and box.holds(cells[0].at)]
+    assert track.holds(cells[-1].at)
+    return track
+
+
 def check_tree(film):
     check_key(film.tree, {"nothing fit next": "cross", "all below failed": "u-turn"})
-    rows = tree_rows(film)
+    folded = folded_squares(film)
+    rows = tree_rows(film, folded)
 
     # A node's parts are drawn together, and the first of them appears with the node.
     groups = itertools.groupby(film.tree, lambda shape: shape.node)
@@ -568,6 +616,17 @@ def check_tree(film):
     # `centers` is by the layout that a node stands for, and `last_x` by the row.
     centers, last_x, edges = {}, {}, []
     removals = {shot.begin: removed for shot, removed in film.stays()}
+
+    # One line comes down from the start to the folded row, and the rest go on from where it ends.
+    if folded:
+        trunk, x = makers[1 : folded + 1], nodes[0][0].x
+        track = check_trunk(film, trunk, nodes[1 : folded + 1], rows[1])
+        assert track.holds((x, rows[1]))
+        centers[tuple(trunk[-1].after)] = x, rows[1]
+        for is_thick in (False, True):
+            edges.append(((x, rows[0]), (x, rows[1]), is_thick, (trunk[0].begin, FOREVER)))
+        del makers[1 : folded + 1], nodes[1 : folded + 1]
+
     for shot, parts in zip(makers, nodes):
         depth = 0 if shot.kind == "opening" else len(shot.before) + 1
         center, removed = (parts[0].x, rows[depth]), removals.get(shot.begin)
@@ -605,6 +664,12 @@ def example(file):
     return [sides for sides in (tuple(line.partition("#")[0].split()) for line in lines) if sides]
 
 
+def stuck_early(trunk, squares):
+    """A strip where only red patches are left after the trunk, stopped while it's trying them."""
+    patches = [("navy", "gold") * 2, ("navy",) * 4][:trunk] + [("red",) * 4] * (squares - trunk)
+    return Film(patches, squares, 1, 8, 60)
+
+
 def films():
     rng, endings = random.Random(1), set()
     for _ in range(40):
@@ -618,11 +683,23 @@ def films():
         yield film
     assert endings == {"Finished", "No layout exists", "Undecided"}, endings
 
+    # These are around the size at which the tree's trunk is folded.
+    for _ in range(30):
+        columns, rows = rng.choice([(4, 3), (13, 1), (7, 2), (4, 4), (4, 5)])
+        weights = [rng.choice([1, 2, 3, 5]), 1, 1]
+        patches = [
+            tuple(rng.choices(["red", "navy", "gold"], weights, k=4)) for _ in range(columns * rows)
+        ]
+        yield Film(patches, columns, rows, rng.choice([25, 300]), rng.choice([2, 60]))
+    yield stuck_early(1, 13)
+    yield stuck_early(2, 13)
+
     # These are the examples in README.md.
     for film, ending in [
         (Film(example("sampler.txt"), 3, 3, 100_000, 90), "Finished"),
         (Film(example("impossible.txt"), 3, 2, 100_000, 90), "No layout exists"),
         (Film(example("sampler.txt"), 3, 3, 500, 90), "Undecided"),
+        (Film(example("large.txt"), 5, 5, 100_000, 90), "Finished"),
     ]:
         assert film.ending == ending
         yield film
@@ -647,9 +724,19 @@ def check_large_tree():
     assert min(sizes) >= 9, min(sizes)
 
 
+def check_crowded_rows():
+    """Where there's no room to label every row, the folded one still says what it stands for."""
+    for squares in range(24, 60):
+        texts = only(stuck_early(2, squares).tree, "text")
+        labels = [text for text in texts if (text.value or "").startswith(("start", "square"))]
+        assert "squares 1–2" in [label.value for label in labels], squares
+        assert all(abs(one.y - other.y) > 15 for one, other in itertools.combinations(labels, 2))
+
+
 def main():
     check_h_and_i()
     check_large_tree()
+    check_crowded_rows()
     for film in films():
         check_patches(film)
         check_letters(film)

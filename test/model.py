@@ -66,3 +66,12 @@ def tried(history):
         if len(later) == square:
             found.insert(0, earlier[-1])
     return found
+
+
+def trunk(history):
+    """How many of the opening squares each get one patch, which is never taken back."""
+    placed = [len(later) for earlier, later in zip(history, history[1:]) if len(later) > len(earlier)]
+    size = 0
+    while placed.count(size + 1) == 1 and len(history[-1]) > size:
+        size += 1
+    return size
