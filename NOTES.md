@@ -5,8 +5,6 @@
   spaces, and four others by its commas. Here, until a line's first dividing comma, a word that
   begins with a quote is taken as a quoted name if the quote is closed. So a first name such as
   `dots 2 "`, with a space before its quote, needs quotes itself if another quote follows it.
-- **Should the tree stay readable at any size?** Here it all fits one panel, with a row for every
-  square, so at 5x5 its letters are too small to read. It could scroll, or leave out unused rows.
 
 ## Rules that must always hold
 1. No patch is on the quilt twice.
@@ -43,6 +41,7 @@
   taken back are always shown.
 - Time goes first to the way down to the first retreat. Two thirds of what's left goes to the shortest
   dead ends, and the rest to splitting up the longest.
+- In an undecided search, the tree's trunk is what wasn't taken back before the limit.
 - A search that needs less than the running time is slowed to fill it. If the time is too short even
   when condensed, the animation is faster than the pace, and the command says so.
 - The animation plays once and holds its last frame, which is also what a still viewer shows.

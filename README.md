@@ -20,8 +20,8 @@ Those are the three ways that a search can end: **finished**, **no layout exists
 | `--pace 2s` | the least time for a placement. A retreat gets twice that, and a summary three times | 1s |
 | `--out FILE` | where to save the SVG | it's printed |
 
-A longer time or a quicker pace shows more steps. On a large grid, such as 5x5, the tree gets small.
-The search keeps every step, at about 80 bytes each, and ten million steps on 5x5 take 2 seconds.
+A longer time or a quicker pace shows more steps. The search keeps every step, at about 80 bytes
+each, and ten million steps on 5x5 take 2 seconds.
 
 ## The patches
 Write a patch on each line, as its top, right, bottom and left fabrics. They're lettered from A.
@@ -57,6 +57,12 @@ about half of the sides, and it retreats further if an awkward patch comes late 
 - **The tray** has the options for the square in hand, with those that clash crossed out.
 - **The count** at the top adds the steps shown to the steps summarized.
 
+The tree's trunk is the opening run of squares that each get one patch, which is never taken back.
+On a grid of more than 12 squares, if the search retreats and the trunk has two or more squares,
+they share one row, which fills up as they do. examples/large.txt shows that with `--grid 5x5`. Any
+other tree keeps a row for each square, so on a large grid its letters can be too small to read. So
+can a folded tree's, if it has many rows left or many dead ends side by side.
+
 ## What's proved
 The program turns the search into a list of shots, each with the facts that its picture and caption
 need, and then draws them. The proofs reach as far as that list, and hold for every puzzle. To
@@ -88,16 +94,18 @@ The proofs are about runs that finish. That the program doesn't hang or panic is
 indexes and arithmetic that the compiler can't prove safe are checked as it runs.
 
 ## What's only tested
-- **Before the search:** reading the options and the patches, deciding which names are the same
-  fabric, and passing them on. The proofs take the result as given.
+- **Before the search:** reading the options and the patches, with their headings, quotes and
+  comments, deciding which names are the same fabric, and passing them on. The proofs take the
+  result as given.
 - **The choices:** which dead ends to condense, which attempts a fast forward shows, and how the time
   is shared among the shots, including `--pace`.
-- **After the shots:** the rest of the wording, the report on standard error, the tree's shape, and
-  all of the drawing and its timing.
+- **After the shots:** the rest of the wording, the report on standard error, the tree's shape and
+  its folding, and all of the drawing and its timing.
 - **Saving:** that `--out` doesn't replace the list of patches.
 
 The solver is also compared with a plain recursive one. test/animation.py, which needs Python 3,
-reads the SVG itself, for 40 small puzzles and the three examples above. It compares the captions,
-the quilt, the tray, the tree and the timeline with a search of its own, including when each mark
-comes and goes. It doesn't use a browser, so nothing tests how one plays the file, or whether it's
-easy to read.
+reads the SVG itself, for 72 made-up puzzles of up to 20 squares and the examples above. It compares
+the captions, the quilt, the tray, the tree and the timeline with a search of its own, including
+when each mark comes and goes. It checks that no letter is turned, and that those in the 5x5
+example's tree are at least 9 pixels, on a page that's 1280 wide. It doesn't use a browser, so
+nothing tests how one plays the file.

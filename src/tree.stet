@@ -28,6 +28,15 @@ pub fn grow(shots: [Shot]) -> Tree {
   Tree { nodes, width }
 }
 
+// How many of the opening squares each get one patch, which is never taken back. Their nodes come
+// straight after the root.
+pub fn Tree.trunk(self, shots: [Shot]) -> Size {
+  below_root = @nodes[1..]
+  below_root.find_where(node => {
+    shots[node.shot].event is not :placement(_, _) or node.retreat is not none
+  }) else below_root.size
+}
+
 // A summary is drawn as a triangle, which has to be wide enough for the number under it.
 pub fn leaf_width(shot: Shot) -> F64 {
   :summary(found) = shot.event else return 1.0

@@ -1,4 +1,5 @@
-// The panel where the search tree grows. It has a row for each square of the quilt.
+// The panel where the search tree grows. It has a row for each square of the quilt, except that on
+// a large grid the squares of the trunk share one.
 import markup
 import ./captions
 import ./digest { Digest }
@@ -10,15 +11,20 @@ import ./svg { Area, Font, Point }
 import ./tree { Node, Tree }
 
 const heading_height = 34.0
-const label_width = 84.0
+const plain_label_width = 84.0
+const folded_label_width = 114.0
 const margin = 16.0
 const min_label_gap = 16.0
+const max_unfolded_squares = 12
 
-// `step` is the width of a leaf and its gap, and `size` is the width of a node.
+// `step` is the width of a leaf and its gap, and `size` is the width of a node. `folded` is how
+// many squares share the row below the start, or 0 if none do.
 type TreePanel {
   area: Area,
   shots: [Shot],
   tree: Tree,
+  folded: Size,
+  label_width: F64,
   left: F64,
   step: F64,
   row_height: F64,
@@ -28,22 +34,35 @@ type TreePanel {
 pub fn draw(puzzle: Puzzle, shots: [Shot], area: Area) -> Html {
   grown = tree.grow(shots)
   squares = puzzle.grid.squares()
+  folded = folded_squares(grown, shots, squares)
+  label_width = if folded > 0 { folded_label_width } else { plain_label_width }
   room = area.width - label_width - margin
   step = min(room / grown.width, 70.0)
-  row_height = (area.height - heading_height - margin) / F64(squares + 1)
+  row_height = (area.height - heading_height - margin) / F64(row_of(squares, folded) + 1)
   left = label_width + (room - step * grown.width) / 2.0
   size = min(min(0.85 * step, 0.7 * row_height), 48.0)
-  panel = TreePanel { area, shots, tree: grown, left, step, row_height, size }
+  panel = TreePanel { area, shots, tree: grown, folded, label_width, left, step, row_height, size }
   nodes = panel.tree.nodes
   Html.join(
     [svg.panel(area), panel.heading(), panel.rows(squares)]
       + nodes.map(node => panel.edge(node))
+      + [panel.empty_track()]
       + nodes.map(node => panel.node(puzzle, node))
   )
 }
 
+fn folded_squares(grown: Tree, shots: [Shot], squares: Size) -> Size {
+  trunk = grown.trunk(shots)
+  has_retreat = shots.any(shot => shot.event is :retreat(_, _) | :summary(_))
+  if squares > max_unfolded_squares and has_retreat and trunk >= 2 { trunk } else { 0 }
+}
+
+fn row_of(depth: Size, folded: Size) -> Int {
+  if depth == 0 or folded == 0 { depth } else { max(depth - folded, 0) + 1 }
+}
+
 fn TreePanel.row_y(self, depth: Size) -> F64 {
-  @area.y + heading_height + (F64(depth) + 0.5) * @row_height
+  @area.y + heading_height + (F64(row_of(depth, @folded)) + 0.5) * @row_height
 }
 
 fn TreePanel.center(self, node: Node) -> Point {
@@ -64,36 +83,63 @@ fn TreePanel.heading(self) -> Html {
   ])
 }
 
+// Where rows are too close to label them all, the folded one comes first, and then the lower ones.
 fn TreePanel.rows(self, squares: Size) -> Html {
-  font = Font { size: 13.0, color: svg.muted }
   var parts = List<Html>(), last_y = F64.infinity()
+  if @folded > 0 { parts.push(@row(1, "squares 1–{@folded}")) }
   for depth in reverse 0..=squares {
     y = @row_y(depth)
     if last_y - y < min_label_gap { continue }
+    if @folded > 0 and (y - @row_y(1)).abs() < min_label_gap { continue }
     last_y = y
-    rule = Area {
-      x: @area.x + label_width,
-      y,
-      width: @area.width - label_width - margin,
-      height: 1.0,
-    }
-
-    parts.push(svg.box(rule, svg.paper))
-    parts.push(
-      svg.text(
-        if depth == 0 { "start" } else { "square {depth}" },
-        Point { x: @area.x + margin, y },
-        Font { ..font, max_width: label_width - margin },
-      )
-    )
+    parts.push(@row(depth, if depth == 0 { "start" } else { "square {depth}" }))
   }
 
   Html.join(parts)
 }
 
+fn TreePanel.row(self, depth: Size, label: Str) -> Html {
+  rule = @rule(depth)
+  font = Font { size: 13.0, color: svg.muted, max_width: @label_width - margin }
+  Html.join([
+    svg.box(rule, svg.paper),
+    svg.text(label, Point { x: @area.x + margin, y: rule.y }, font),
+  ])
+}
+
+fn TreePanel.rule(self, depth: Size) -> Area {
+  Area {
+    x: @area.x + @label_width,
+    y: @row_y(depth),
+    width: @area.width - @label_width - margin,
+    height: 1.0,
+  }
+}
+
+// The folded row is a bar, which fills from the left with a cell for each of its squares.
+fn TreePanel.track(self) -> Area {
+  rule = @rule(1)
+  height = min(0.4 * @row_height, 18.0)
+  Area { ..rule, y: rule.y - height / 2.0, height }
+}
+
+fn TreePanel.empty_track(self) -> Html {
+  if @folded > 0 { svg.box(@track(), svg.paper, svg.faint) } else { "" }
+}
+
+fn TreePanel.cell(self, node: Node) -> Html {
+  track = @track()
+  pitch = track.width / F64(@folded)
+  gap = min(0.1 * pitch, 3.0)
+  cell = Area { ..track, x: track.x + F64(node.depth - 1) * pitch + gap / 2.0, width: pitch - gap }
+  ring = svg.box(cell, "none", svg.placing, line: 0.4 * track.height)
+  Html.join([svg.box(cell, svg.placing), motion.during(@shots[node.shot].span, ring)])
+}
+
 // The line up to a node's parent. It's thick while the node's patch is on the quilt.
 fn TreePanel.edge(self, node: Node) -> Html {
   parent = node.parent else return ""
+  if 1 < node.depth <= @folded { return "" }  // Its parent is in the same row.
   (from, to) = (@center(@tree.nodes[parent]), @center(node))
   shot = @shots[node.shot]
   width = min(0.14 * @size + 0.6, 4.5)
@@ -115,6 +161,7 @@ fn TreePanel.node(self, puzzle: Puzzle, node: Node) -> Html {
   shot = @shots[node.shot]
   center = @center(node)
   shape = match shot.event {
+    :placement(_, _) if node.depth <= @folded => @cell(node)
     :placement(choice, _) => @patch(node, choice)
     :summary(found) => @summary(node, found)
     :ending(_) => @disk(center, "?")

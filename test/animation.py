@@ -595,7 +595,8 @@ def check_trunk(film, shots, nodes, y):
         assert [ring.span for ring in others] == [(shot.begin, shot.end)], shot
     assert all(right.x - left.x >= left.size("width") for left, right in zip(cells, cells[1:]))
 
-    fixed = [box for box in only(film.tree, "box")[1:] if box.span == (0, FOREVER)]
+    # The first two boxes are the page and the panel.
+    fixed = [box for box in only(film.tree, "box")[2:] if box.span == (0, FOREVER)]
     [track] = [box for box in fixed if box.size("height") > 1 and box.holds(cells[0].at)]
     assert track.holds(cells[-1].at)
     return track
