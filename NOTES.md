@@ -1,10 +1,13 @@
 # Notes
 
 ## Open questions about the spec
-- **Which divides a line that reads both ways?** `red "a, b, c, d" gold sage` is four names by its
-  spaces, and four others by its commas. Here, until a line's first dividing comma, a word that
-  begins with a quote is taken as a quoted name if the quote is closed. So a first name such as
-  `dots 2 "`, with a space before its quote, needs quotes itself if another quote follows it.
+- **May the tree's layout hint at an answer?** Slides keep one layout, so it has room for all that's
+  to come. Here that counts as layout, even on a question. A student who knows the rules could tell
+  that a patch in the folded row is never taken back, or that a tree which has reached the right edge
+  gets no more branches. Unfolding the row for a question would make its letters too small again.
+- **Is an edited slide still a slide?** Here it's the teacher's own file. So it's refused if its name
+  is needed, and otherwise it stays in the folder, beside the new lesson. An unchanged slide is
+  replaced or removed under any name from 001.svg to 999.svg, even if she copied it there.
 
 ## Rules that must always hold
 1. No patch is on the quilt twice.
@@ -18,6 +21,14 @@
    cut short without a refusal, beyond a comment as README.md describes it.
 8. Putting quotes around names, or headings above the list, never changes the animation.
 9. Wherever a patch is at rest, its letter is upright.
+10. A question never gives away its answer. Nothing on it tells whether a patch will be placed or
+    taken back, or which will be placed.
+11. Slides are as truthful as the animation, whatever is asked: every step is shown or summarized
+    exactly once, and each reason and ending is real.
+12. Apart from the tree's layout, a slide holds nothing of later steps or the ending, even hidden or
+    when pointed at.
+13. The folder of slides never mixes two lessons after a successful run, and no file of the teacher's
+    own is ever lost. A refusal changes nothing.
 
 ## Other rules
 - A step is placing a patch or taking one back. An option that clashes is crossed out without a
@@ -26,7 +37,9 @@
 - Corners don't touch: only two sides that share a seam do.
 - Empty cells in the list are skipped, and so is `""`. Spacing is tidied inside quotes as it is
   outside them, and invisible characters beside the quotes are ignored.
-- A very large request isn't refused. A limit of 50 million steps can take 4 GB of memory, and
+- On a line that reads both by its spaces and by its commas, the quotes win: until the first dividing
+  comma, a word that begins with a quote is a quoted name if the quote is closed.
+- A very large animation isn't refused. A limit of 50 million steps can take 4 GB of memory, and
   `--time 10m --pace 10ms` can write an SVG of 200 MB.
 - Squares are filled in reading order. Patches are tried in the order listed, each turning clockwise.
 - A turn that looks like an earlier one of the same patch isn't an option. Two identical patches are
@@ -46,5 +59,12 @@
   when condensed, the animation is faster than the pace, and the command says so.
 - The animation plays once and holds its last frame, which is also what a still viewer shows.
 - The result goes to standard error. The exit code is 0 for all three endings, 2 for bad input, and
-  3 if the SVG can't be written. `-` reads the patches from standard input, and `--out` may not be
-  the list of patches or an exact copy of it, however the list comes in.
+  3 if the SVG or the slides can't be written. `-` reads the patches from standard input, and `--out`
+  may not be the list of patches or an exact copy of it, however the list comes in.
+- On a placement's slide, the tray still has the patch, with a ring around the turn that was chosen.
+- On slides, each node of the tree is above its first child, and not centered over them all, since
+  that would show whether another is coming.
+- `--ask` takes only digits, commas and dashes, with no spaces. A comma always divides two steps.
+- A link or a folder is never one of the slides, wherever it leads.
+- The old slides are removed before the new ones are saved, so a run that fails partway can leave
+  part of a lesson. Two runs on the same folder take turns.

@@ -36,6 +36,11 @@ comments, and otherwise spaces do. A name that begins with `"` runs to its closi
 it `""` is one quote. It's refused if that quote is missing, or if more of the name follows it. A
 quote later in a name, as in `2" stripes`, is an ordinary character.
 
+Where a line could be read both ways, the quotes win, so `red "a, b, c, d" gold sage` is divided by
+its spaces. That has a limit. On a line with commas, a first name such as `dots 2 "`, with a space
+before its quote, needs quotes itself if another quote follows it: `"dots 2 """`. Without them the
+line is usually refused, but `dots 2 ", red, red, 2" dots` is read by its spaces, with no warning.
+
 The first line that has any names may be the headings `top,right,bottom,left`, in any letter case.
 They're refused in another order, and on a later line they're fabrics.
 
