@@ -7,8 +7,27 @@ import markup
 import ./storyboard { Shot, Span }
 import ./svg { Point }
 
+// A still has just what's on screen at one instant. The rest is left out of it, and not hidden.
+pub type View = animated | still(Duration)
+
+// Whether the view may tell of what happens at `time`.
+pub fn View.reaches(self, time: Duration) -> Bool {
+  if self is :still(now) { time <= now } else { true }
+}
+
+// The shots that are ever on screen in this view.
+pub fn View.shots(self, shots: [Shot]) -> [Shot] {
+  :still(now) = self else return shots
+  begun = shots.partition_point(shot => shot.span.start <= now)
+  shots[begun - 1..begun]
+}
+
 // Shows `content` for a span of time.
-pub fn during(span: Span, content: Html) -> Html {
+pub fn View.during(self, span: Span, content: Html) -> Html {
+  if self is :still(now) {
+    return if span.start <= now < span.end { content } else { "" }
+  }
+
   show = markup.any_html(
     "<set attributeName='display' to='inline' begin='{span.start.ms()}ms' end='{span.end.ms()}ms'/>"
   )
@@ -16,23 +35,31 @@ pub fn during(span: Span, content: Html) -> Html {
 }
 
 // Shows `content` from `start` on.
-pub fn after(start: Duration, content: Html) -> Html {
+pub fn View.after(self, start: Duration, content: Html) -> Html {
+  if self is :still(now) {
+    return if start <= now { "<g>{content}</g>\n" } else { "" }
+  }
+
   hide =
     markup.any_html("<set attributeName='display' to='none' begin='0ms' end='{start.ms()}ms'/>")
   "<g>{hide}{content}</g>\n"
 }
 
 // Shows `content` from `start` on, until `end` if there is one.
-pub fn between(start: Duration, end: Duration?, content: Html) -> Html {
-  if end is some(time) { during(Span { start, end: time }, content) } else { after(start, content) }
+pub fn View.between(self, start: Duration, end: Duration?, content: Html) -> Html {
+  if end is some(time) {
+    @during(Span { start, end: time }, content)
+  } else {
+    @after(start, content)
+  }
 }
 
 // Shows `content` for the length of a shot. The ending stays on screen.
-pub fn in_shot(shot: Shot, content: Html) -> Html {
+pub fn View.in_shot(self, shot: Shot, content: Html) -> Html {
   if shot.event is :ending(_) {
-    after(shot.span.start, content)
+    @after(shot.span.start, content)
   } else {
-    during(shot.span, content)
+    @during(shot.span, content)
   }
 }
 

@@ -14,3 +14,10 @@ test "a move that takes no time isn't animated, since it would never end" {
   expect not visit(home, place, instant, instant, "", "").xml().contains("animate")
   expect not slide_in(instant, 5.0, "").xml().contains("animate")
 }
+
+test "a still has what's on screen at its instant, and nothing else" {
+  span = Span { start: 1s, end: 2s }
+  views: List<View> = [:still(999ms), :still(1s), :still(1999ms), :still(2s)]
+  expect views.map(view => view.during(span, "x").xml()) == ["", "x", "x", ""]
+  expect views.map(view => view.after(2s, "x").xml()) == ["", "", "", "<g>x</g>\n"]
+}

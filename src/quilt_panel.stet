@@ -3,7 +3,7 @@
 import markup
 import ./digest { Digest }
 import ./fabrics
-import ./motion { Pose }
+import ./motion { Pose, View }
 import ./quilt { Choice, Fabric, Grid, Neighbors }
 import ./storyboard { Shot, Span, Stay, Storyboard }
 import ./svg { Area, Font, Point }
@@ -16,13 +16,16 @@ const landing = 60   // when a placed patch arrives
 const lifting = 70   // when a patch that's taken back leaves, after the cause has been seen
 const settling = 35  // when a summary stops flickering through its attempts
 
-// `side` is the width of a square.
-pub type QuiltPanel { area: Area, grid: Grid, side: F64 }
+// When a slide is taken, which is after landing and settling, and before lifting.
+pub const resting = 65
 
-pub fn QuiltPanel.new(grid: Grid, area: Area) -> QuiltPanel {
+// `side` is the width of a square.
+pub type QuiltPanel { area: Area, grid: Grid, side: F64, view: View }
+
+pub fn QuiltPanel.new(grid: Grid, area: Area, view: View = :animated) -> QuiltPanel {
   by_width = (area.width - 2.0 * margin) / F64(grid.columns)
   by_height = (area.height - 2.0 * margin) / F64(grid.rows)
-  QuiltPanel { area, grid, side: min(by_width, by_height) }
+  QuiltPanel { area, grid, side: min(by_width, by_height), view }
 }
 
 fn QuiltPanel.center(self, square: Size) -> Point {
@@ -36,7 +39,7 @@ pub fn QuiltPanel.draw(self, board: Storyboard, tray: Tray) -> Html {
   var parts: List<Html> = [svg.panel(@area)]
   for square in 0..@grid.squares() { parts.push(@empty_square(square)) }
   for stay in board.stays() { parts.push(@patch(stay, tray)) }
-  for shot in board.shots { parts.push(@explanation(shot)) }
+  for shot in @view.shots(board.shots) { parts.push(@explanation(shot)) }
   Html.join(parts)
 }
 
@@ -49,6 +52,11 @@ fn QuiltPanel.empty_square(self, square: Size) -> Html {
 }
 
 fn QuiltPanel.patch(self, stay: Stay, tray: Tray) -> Html {
+  if @view is :still(_) {
+    patch = fabrics.draw_patch(stay.choice, @center(stay.square), @side)
+    return @view.between(stay.placed.start, stay.removed?.end, patch)
+  }
+
   // The patch leaves the tray as it was listed, so that students see it turn on the way.
   in_tray = Pose {
     center: tray.center(Choice { ..stay.choice, turn: 0 }),
@@ -66,22 +74,19 @@ fn QuiltPanel.patch(self, stay: Stay, tray: Tray) -> Html {
   shape: Html = "<use href='#patch{stay.choice.patch}'/>"
   button = fabrics.button(stay.choice.patch, Point { x: 0.0, y: 0.0 }, fabrics.patch_size)
   trip = motion.visit(in_tray, on_quilt, stay.placed.part(0, landing), departure, shape, button)
-  motion.between(stay.placed.start, stay.removed?.end, trip)
+  @view.between(stay.placed.start, stay.removed?.end, trip)
 }
 
 fn QuiltPanel.explanation(self, shot: Shot) -> Html {
   match shot.event {
-    :placement(_, _) => motion.during(shot.span, @outline(shot.square, svg.placing))
+    :placement(_, _) => @view.during(shot.span, @outline(shot.square, svg.placing))
     :retreat(_, options) => {
       culprits = options.culprits(shot.neighbors)
       words = if options.fit == 0 { "nothing fits" } else { "{options.fit} tried" }
-      motion.during(
-        shot.span.part(0, lifting),
-        @stuck(shot.square, culprits, words, svg.retreating),
-      )
+      @view.during(shot.span.part(0, lifting), @stuck(shot.square, culprits, words, svg.retreating))
     }
     :summary(found) => @fast_forward(shot.span, shot.square, found)
-    :ending(:limit_reached) => motion.in_shot(
+    :ending(:limit_reached) => @view.in_shot(
       shot,
       @stuck(shot.square, Neighbors { above: none, left: none }, "undecided", svg.ink),
     )
@@ -95,13 +100,13 @@ fn QuiltPanel.fast_forward(self, span: Span, base: Size, found: Digest) -> Html 
   count = found.glimpses.size
   for at, glimpse in found.glimpses {
     moment = span.part(settling * at / count, settling * (at + 1) / count)
-    parts.push(motion.during(moment, @ghosts(base, glimpse)))
+    parts.push(@view.during(moment, @ghosts(base, glimpse)))
   }
 
   snag = found.commonest
   stuck = @stuck(snag.square, snag.culprits, "stuck ×{snag.times.with_commas()}", svg.condensing)
   parts.push(
-    motion.during(span.part(settling, 100), Html.join([@ghosts(base, snag.example), stuck]))
+    @view.during(span.part(settling, 100), Html.join([@ghosts(base, snag.example), stuck]))
   )
   Html.join(parts)
 }

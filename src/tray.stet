@@ -3,7 +3,7 @@
 import markup
 import ./captions
 import ./fabrics
-import ./motion
+import ./motion { View }
 import ./quilt { Choice, Puzzle }
 import ./storyboard { Shot, Stay, Storyboard }
 import ./svg { Area, Font, Point }
@@ -38,15 +38,15 @@ pub fn Tray.center(self, choice: Choice) -> Point {
   @area.at(margin + (column + 0.65) * @slot, heading_height + (row + 0.5) * @slot)
 }
 
-pub fn Tray.draw(self, puzzle: Puzzle, board: Storyboard) -> Html {
+pub fn Tray.draw(self, puzzle: Puzzle, board: Storyboard, view: View) -> Html {
   var parts: List<Html> = [svg.panel(@area), @key(), @clash_marks(puzzle)]
   for choice in all_options(puzzle) {
     parts.push(fabrics.draw_thumbnail(choice, @center(choice), @patch_size()))
   }
 
-  for shot in board.shots { parts.push(motion.in_shot(shot, @marks(shot))) }
+  for shot in view.shots(board.shots) { parts.push(view.in_shot(shot, @marks(shot))) }
   for stay in board.stays() {
-    parts.push(motion.between(stay.placed.end, stay.removed?.end, @cover(stay)))
+    parts.push(view.between(stay.placed.end, stay.removed?.end, @cover(stay)))
   }
 
   Html.join(parts)

@@ -4,7 +4,7 @@ import markup
 import ./captions
 import ./digest { Digest }
 import ./fabrics
-import ./motion
+import ./motion { View }
 import ./quilt { Choice, Puzzle }
 import ./storyboard { Shot }
 import ./svg { Area, Font, Point }
@@ -21,6 +21,7 @@ const max_unfolded_squares = 12
 // many squares share the row below the start, or 0 if none do.
 type TreePanel {
   area: Area,
+  view: View,
   shots: [Shot],
   tree: Tree,
   folded: Size,
@@ -31,7 +32,7 @@ type TreePanel {
   size: F64,
 }
 
-pub fn draw(puzzle: Puzzle, shots: [Shot], area: Area) -> Html {
+pub fn draw(puzzle: Puzzle, shots: [Shot], area: Area, view: View) -> Html {
   grown = tree.grow(shots)
   squares = puzzle.grid.squares()
   folded = folded_squares(grown, shots, squares)
@@ -41,8 +42,20 @@ pub fn draw(puzzle: Puzzle, shots: [Shot], area: Area) -> Html {
   row_height = (area.height - heading_height - margin) / F64(row_of(squares, folded) + 1)
   left = label_width + (room - step * grown.width) / 2.0
   size = min(min(0.85 * step, 0.7 * row_height), 48.0)
-  panel = TreePanel { area, shots, tree: grown, folded, label_width, left, step, row_height, size }
-  nodes = panel.tree.nodes
+  panel = TreePanel {
+    area,
+    view,
+    shots,
+    tree: grown,
+    folded,
+    label_width,
+    left,
+    step,
+    row_height,
+    size,
+  }
+
+  nodes = panel.tree.nodes.filter(node => view.reaches(shots[node.shot].span.start))
   Html.join(
     [svg.panel(area), panel.heading(), panel.rows(squares)]
       + nodes.map(node => panel.edge(node))
@@ -133,7 +146,7 @@ fn TreePanel.cell(self, node: Node) -> Html {
   gap = min(0.1 * pitch, 3.0)
   cell = Area { ..track, x: track.x + F64(node.depth - 1) * pitch + gap / 2.0, width: pitch - gap }
   ring = svg.box(cell, "none", svg.placing, line: 0.4 * track.height)
-  Html.join([svg.box(cell, svg.placing), motion.during(@shots[node.shot].span, ring)])
+  Html.join([svg.box(cell, svg.placing), @view.during(@shots[node.shot].span, ring)])
 }
 
 // The line up to a node's parent. It's thick while the node's patch is on the quilt.
@@ -143,10 +156,10 @@ fn TreePanel.edge(self, node: Node) -> Html {
   (from, to) = (@center(@tree.nodes[parent]), @center(node))
   shot = @shots[node.shot]
   width = min(0.14 * @size + 0.6, 4.5)
-  thin = motion.after(shot.span.start, curve(from, to, "#a99f8e", 0.4 * width))
+  thin = @view.after(shot.span.start, curve(from, to, "#a99f8e", 0.4 * width))
   if shot.event is not :placement(_, _) { return thin }
   end = node.retreat.map(at => @shots[at].span.end)
-  Html.join([thin, motion.between(shot.span.start, end, curve(from, to, svg.placing, width))])
+  Html.join([thin, @view.between(shot.span.start, end, curve(from, to, svg.placing, width))])
 }
 
 fn curve(from: Point, to: Point, color: Str, width: F64) -> Html {
@@ -168,9 +181,10 @@ fn TreePanel.node(self, puzzle: Puzzle, node: Node) -> Html {
     :opening | :retreat(_, _) => @disk(center, "")
   }
 
-  // Pointing at a dead end repeats why it failed.
-  caption = captions.caption(puzzle, @shots[node.retreat else node.shot])
-  motion.after(shot.span.start, "<title>{caption.headline} {caption.detail}</title>{shape}")
+  // Pointing at a dead end repeats why it failed, but not on a slide from before it did.
+  last = @shots[node.retreat else node.shot]
+  caption = captions.caption(puzzle, if @view.reaches(last.span.start) { last } else { shot })
+  @view.after(shot.span.start, "<title>{caption.headline} {caption.detail}</title>{shape}")
 }
 
 fn TreePanel.disk(self, center: Point, label: Str) -> Html {
@@ -186,7 +200,7 @@ fn TreePanel.patch(self, node: Node, choice: Choice) -> Html {
   center = @center(node)
   var parts: List<Html> = [
     fabrics.draw_thumbnail(choice, center, @size),
-    motion.during(@shots[node.shot].span, @ring(center, svg.placing)),
+    @view.during(@shots[node.shot].span, @ring(center, svg.placing)),
   ]
   if node.retreat is some(at) {
     retreat = @shots[at]
@@ -197,11 +211,11 @@ fn TreePanel.patch(self, node: Node, choice: Choice) -> Html {
       svg.failed_badge(corner, 0.3 * @size)
     }
 
-    parts.push(motion.during(retreat.span, @ring(center, svg.retreating)))
+    parts.push(@view.during(retreat.span, @ring(center, svg.retreating)))
     parts.push(
-      motion.after(retreat.span.end, svg.box(svg.square_around(center, @size), "{svg.card}77"))
+      @view.after(retreat.span.end, svg.box(svg.square_around(center, @size), "{svg.card}77"))
     )
-    parts.push(motion.after(retreat.span.start, badge))
+    parts.push(@view.after(retreat.span.start, badge))
   }
 
   Html.join(parts)
@@ -228,7 +242,7 @@ fn TreePanel.summary(self, node: Node, found: Digest) -> Html {
 
   Html.join([
     triangle(tip, base, width),
-    motion.during(shot.span, triangle(tip, base, width, fill: svg.condensing)),
+    @view.during(shot.span, triangle(tip, base, width, fill: svg.condensing)),
     svg.text(found.steps.with_commas(), Point { ..center, y: base + 10.0 }, font),
   ])
 }

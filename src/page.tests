@@ -1,0 +1,24 @@
+import ./samples
+import ./search
+
+fn slides_of(puzzle: Puzzle, limit: Size) -> List<Text> {
+  board = storyboard.make(puzzle, search.solve(puzzle, limit), 1m, 1s)
+  List.filled_by(board.shots.size, at => draw_slide(puzzle, board, at))
+}
+
+test "a slide is still, has one caption, and links to its neighbors" {
+  slides = slides_of(samples.two_retreats(), 100)
+  expect slides.size == 8
+  for at, slide in slides {
+    expect ["<set", "<animate", "<script", "display="].all(markup => not slide.contains(markup))
+    expect slide.count(" shown + ") == 1 and slide.contains(">Slide {at + 1} of 8<")
+    expect slide.contains(">Back<") == (at > 0) and slide.contains(">Next<") == (at < 7)
+    expect slide.contains("00{at}.svg") == (at > 0) and slide.contains("00{at + 2}.svg") == (at < 7)
+  }
+}
+
+test "a slide tells of no retreat or ending that's still to come" {
+  slides = slides_of(samples.two_retreats(), 3)
+  expect slides.map(slide => slide.contains("so take back A")) == [false, false, true, true, true]
+  expect slides.map(slide => slide.contains("Undecided")) == [false, false, false, false, true]
+}
