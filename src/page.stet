@@ -3,6 +3,7 @@ import markup
 import ./quilt_panel { QuiltPanel }
 import ./captions
 import ./fabrics
+import ./folder
 import ./motion { View }
 import ./quilt { Puzzle }
 import ./story
@@ -36,8 +37,6 @@ pub fn draw_slide(puzzle: Puzzle, board: Storyboard, at: Size) -> Text {
   instant = board.shots[at].span.part(0, quilt_panel.resting).end
   compose(puzzle, board, :still(instant), navigation(at, board.shots.size))
 }
-
-pub fn slide_name(at: Size) -> Text { "{(at + 1).zero_pad(3)}.svg" }
 
 fn compose(puzzle: Puzzle, board: Storyboard, view: View, footer: Html) -> Text {
   title = "Watching a search backtrack"
@@ -124,5 +123,5 @@ fn navigation(at: Size, count: Size) -> Html {
 fn link(words: Str, to: Size, area: Area) -> Html {
   button = svg.box(area, svg.card, svg.ink, radius: 6.0)
   label = svg.text(words, area.center(), Font { size: 16.0, is_bold: true, anchor: :middle })
-  "<a href='{slide_name(to)}'>{button}{label}</a>"
+  "<a href='{folder.slide_name(to)}'>{button}{label}</a>"
 }
