@@ -1,13 +1,15 @@
 // backtrack PATCHES --grid 3x3 --time 90s --out quilt.svg
+// backtrack PATCHES --grid 3x3 --slides lesson
 import cli
 import io
 import system
 import ./captions
+import ./folder
 import ./page
 import ./quilt { Puzzle }
 import ./reading
-import ./search
-import ./storyboard
+import ./search { Search }
+import ./storyboard { Tally }
 
 type Positive = Duration where it > 0s, "must be more than zero"
 
@@ -19,10 +21,15 @@ data Options {
   limit: Size = 100_000,    // the most steps that the search may take
   pace: Positive = 1s,      // the least time to show a placement for
   out: cli.File?,           // where to save the SVG, in place of printing it
+  slides: cli.File?,        // a folder to save slides in, in place of the animation
 }
 
 Options is cli.Cli {
-  patches as "PATCHES", grid as "-g --grid COLUMNSxROWS", time as "-t --time", out as "-o --out"
+  patches as "PATCHES",
+  grid as "-g --grid COLUMNSxROWS",
+  time as "-t --time",
+  out as "-o --out",
+  slides as "--slides FOLDER"
 }
 
 type Failure = bad_input(Text) | write_failed(Text)
@@ -58,17 +65,56 @@ fn cannot_write(error: io.Error) -> Failure {
 }
 
 fn run(options: Options) {
+  if options.slides is not none and options.out is not none {
+    fail Failure.bad_input("--slides can't be used with --out")
+  }
+
   puzzle = read_puzzle(options)
+  if options.slides is some(slides) {
+    save_slides(puzzle, options, slides.path())
+  } else {
+    animate(puzzle, options)
+  }
+}
+
+fn animate(puzzle: Puzzle, options: Options) {
   found = search.solve(puzzle, options.limit)
   board = storyboard.make(puzzle, found, options.time, options.pace)
   picture = page.draw(puzzle, board)
   io.save_or_print(options.out?.path(), add => add(picture)) catch e { fail cannot_write(e) }
 
-  ending = captions.ending(found.outcome, found.steps.size)
-  io.print_error("{ending.headline} {ending.detail}\n{captions.account(board.tally)}")
+  report_result(found, board.tally)
   if board.beat < options.pace {
     io.print_error("The animation is faster than --pace, since {options.time} is too short for it.")
   }
+}
+
+fn save_slides(puzzle: Puzzle, options: Options, path: Path) {
+  found = search.solve(puzzle, options.limit)
+  board = storyboard.make_lesson(
+    puzzle, found, options.time, options.pace, folder.max_slides,
+  ) catch e {
+    fail Failure.bad_input(
+      "there would be {e.count.with_commas()} slides, but the most is {folder.max_slides}"
+    )
+  }
+
+  folder.save(path, board.shots.size, at => page.draw_slide(puzzle, board, at)) catch e {
+    fail match e {
+      folder.NameTaken(taken) => Failure.bad_input(
+        "the lesson needs the name {taken.name}, which is taken by something that isn't an unchanged slide"
+      )
+      io.Error(error) => Failure.write_failed("couldn't write the slides: {error}")
+    }
+  }
+
+  report_result(found, board.tally)
+  io.print_error("Saved {board.shots.size} slides.")
+}
+
+fn report_result(found: Search, tally: Tally) {
+  ending = captions.ending(found.outcome, found.steps.size)
+  io.print_error("{ending.headline} {ending.detail}\n{captions.account(tally)}")
 }
 
 fn report_error(exit_code: u8, message: Str) -> u8 {

@@ -1,5 +1,5 @@
 // These tests run the real main on a simulated machine.
-import server/scenarios { CommandResult, read_file, run_command, write_file }
+import server/scenarios { CommandResult, check_concurrent, read_file, run_command, write_file }
 
 const pair = "red red red blue\nred red red red\n"
 
@@ -171,5 +171,91 @@ test "a fabric's name can't add markup to the picture" with scenarios {
   with_tool(() => {
     picture = run_command("- -g 2x1", input: "<b>& <b>& <b>& <b>&\n".repeat(2)).stdout
     expect picture.contains("&lt;b&gt;&amp;") and not picture.contains("<b>")
+  })
+}
+
+const sampler = """
+  navy red navy gold
+  gold gold red navy
+  navy red red red
+  red red sage red
+  gold red navy red
+  red red red red
+  red red gold navy
+  navy navy red red
+  red gold red sage
+  """
+
+// Makes slides of the sampler, whose list is in the same folder.
+fn make_lesson(options: Str) -> CommandResult {
+  write_file("lesson/patches.txt", sampler)
+  run = run_command("lesson/patches.txt --grid 3x3 --slides lesson {options}")
+  expect run.stdout == "" and read_file("lesson/patches.txt") == sampler
+  run
+}
+
+const sampler_ending =
+  "Finished in 1,387 steps. Every square is filled, and no matching fabrics touch."
+
+test "there's a slide for each of the animation's shots" with scenarios {
+  with_tool(() => {
+    report = "{sampler_ending}\n45 shown + 1,342 summarized = 1,387 steps\n"
+    expect report_for(sampler, "3x3") == report
+    expect make_lesson("") == CommandResult { stderr: "{report}Saved 54 slides.\n" }
+    expect read_file("lesson/054.svg") is some(last) and last.contains("Finished in 1,387 steps.")
+    expect read_file("lesson/055.svg") is none
+  })
+}
+
+test "slides need no time, so there's no warning about the pace" with scenarios {
+  with_tool(() => {
+    expect run_command("pair -g 2x1 -t 1us --slides new/lesson").stderr
+      .ends_with("2 shown + 4 summarized = 6 steps\nSaved 5 slides.\n")
+    expect read_file("new/lesson/003.svg") is some(slide) and slide.contains(">Place A turned 180°")
+  })
+}
+
+test "a file of the teacher's own isn't replaced by a slide" with scenarios {
+  drawing = `<svg xmlns="http://www.w3.org/2000/svg"><title>My own drawing</title></svg>` + "\n"
+  with_tool(() => {
+    write_file("lesson/002.svg", drawing)
+    expect make_lesson("") == refusal(
+      "the lesson needs the name 002.svg, which is taken by something that isn't an unchanged slide"
+    )
+    expect read_file("lesson/002.svg") == drawing and read_file("lesson/001.svg") is none
+  })
+}
+
+test "slides are refused with --out, or if there are too many" with scenarios {
+  with_tool(() => {
+    expect make_lesson("--out quilt.svg") == refusal("--slides can't be used with --out")
+    expect make_lesson("--time 1h") == refusal("there would be 1,389 slides, but the most is 999")
+    expect make_lesson("--time 1h --limit 998")
+      == refusal("there would be 1,000 slides, but the most is 999")
+    expect read_file("lesson/001.svg") is none and read_file("quilt.svg") is none
+  })
+}
+
+test "slides that can't be saved are a failure" with scenarios {
+  with_tool(() => {
+    expect run_command("pair -g 2x1 --slides plain").exit_code == 3
+  })
+}
+
+test "two lessons that are saved at once aren't mixed" with scenarios {
+  with_tool(() => {
+    check_concurrent("pair -g 2x1 --limit 0 --slides out", "plain -g 2x1 --limit 1 --slides out")
+  })
+}
+
+test "whatever stops a run, the next one leaves one lesson and the teacher's file" with scenarios {
+  with_tool(() => {
+    write_file("out/005.svg", "mine")
+    expect run_command("plain -g 2x1 --limit 2 --slides out").exit_code == 0
+    _ = simulate(() => run_command("pair -g 2x1 --limit 1 --slides out"))
+    expect run_command("pair -g 2x1 --limit 0 --slides out").exit_code == 0
+    expect read_file("out/002.svg") is some(last) and last.contains("Slide 2 of 2")
+    expect read_file("out/003.svg") is none and read_file("out/004.svg") is none
+    expect read_file("out/005.svg") == "mine"
   })
 }

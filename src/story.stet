@@ -6,7 +6,7 @@ import ./legal {
 }
 import ./quilt { Choice, Puzzle }
 import ./search { Search, counts, replayed, taken_back }
-import ./storyboard { Shot, Tally }
+import ./storyboard { Shot, Storyboard, Tally }
 
 // The quilt that someone would have if they followed the placements and retreats that are shown.
 pub spec fn shown_quilt(shots: [Shot]) -> [Choice] {
@@ -96,6 +96,17 @@ pub spec fn is_honest_summary(puzzle: Puzzle, quilt: [Choice], found: Digest) ->
 
 pub spec fn is_honest(puzzle: Puzzle, shots: [Shot]) -> Bool {
   every at, shot in shots { is_honest_shot(puzzle, shown_quilt(shots[..at]), shot) }
+}
+
+// Whether the shots tell the whole search truly, from its first step to its outcome.
+pub spec fn is_story_of(puzzle: Puzzle, search: Search, board: Storyboard) -> Bool {
+  last = board.shots.last() else return false
+  total(board.tally) == search.steps.size
+    and are_true_shots(puzzle, search, board.shots)
+    and last.event == :ending(search.outcome)
+    and last.tally == board.tally
+    and shown_quilt(board.shots) == search.layout
+    and is_honest(puzzle, board.shots)
 }
 
 // The shots follow one another with no gap, from the start until `end`.

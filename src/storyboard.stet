@@ -9,7 +9,7 @@ import ./search {
   Options, Outcome, Search, Step, are_due, are_true_steps, is_search_of, replayed, taken_back,
 }
 import ./story {
-  are_true_shots, is_honest, is_true_shot, run_until, shown_quilt, tally_after, total,
+  are_true_shots, is_honest, is_story_of, is_true_shot, run_until, shown_quilt, tally_after, total,
 }
 
 const opening_beats = 2
@@ -61,16 +61,46 @@ pub data Storyboard {
 pub fn make(puzzle: Puzzle, search: Search, running_time: Duration, pace: Duration) -> Storyboard {
   require pace > 0s, running_time > 0s
   proved require is_search_of(puzzle, search)
-  claim result.tally.shown + result.tally.summarized == search.steps.size
-  claim are_true_shots(puzzle, search, result.shots)
-  claim result.shots.last() is some(last)
-    and last.event == :ending(search.outcome)
-    and last.tally == result.tally
-  claim shown_quilt(result.shots) == search.layout
-  claim is_honest(puzzle, result.shots)
+  claim is_story_of(puzzle, search, result)
   claim run_until(result.shots, running_time) and result.running_time == running_time
 
-  scenes = condense.plan(search.steps, running_time / pace - opening_beats - ending_beats)
+  scenes = condense.plan(search.steps, scene_beats(running_time, pace))
+  film(puzzle, search, scenes, running_time)
+}
+
+pub data TooManySlides { count: Int }
+
+// The shots that `make` would give, to be drawn as slides.
+pub fn make_lesson(
+  puzzle: Puzzle,
+  search: Search,
+  running_time: Duration,
+  pace: Duration,
+  max_slides: Size,
+) -> Storyboard {
+  require pace > 0s, running_time > 0s
+  proved require is_search_of(puzzle, search)
+  claim if succeeds { is_story_of(puzzle, search, result) }
+
+  scenes = condense.plan(search.steps, scene_beats(running_time, pace))
+  count = scenes.size + 2  // The two are the opening and the ending.
+  if count > max_slides { fail TooManySlides { count } }
+
+  // A slide is an instant within its shot, so each needs some time, however short the animation is.
+  film(puzzle, search, scenes, 1s * count)
+}
+
+fn scene_beats(running_time: Duration, pace: Duration) -> Int {
+  running_time / pace - opening_beats - ending_beats
+}
+
+fn film(puzzle: Puzzle, search: Search, scenes: [Scene], running_time: Duration) -> Storyboard {
+  require running_time > 0s
+  proved require is_search_of(puzzle, search) and condense.covers(scenes, search.steps.size)
+  proved require every scene in scenes { condense.suits(scene, search.steps) }
+  claim is_story_of(puzzle, search, result)
+  claim run_until(result.shots, running_time) and result.running_time == running_time
+
   total_beats = opening_beats + condense.total_beats(scenes) + ending_beats
   var reel = Reel { running_time, total_beats }
   reel.shoot(puzzle, :opening, opening_beats)
