@@ -3,7 +3,8 @@
 // A dead end is a placement that was taken back, with all the steps in between. A run is the dead
 // ends that were tried one after another on the same square. Each run starts as one summary.
 // Opening a run shows its first placement and that placement's retreat, and leaves up to two
-// smaller runs: the one inside that dead end, and the one after it.
+// smaller runs: the one inside that dead end, and the one after it. A question can open a dead end
+// in the middle of a run too, and then those before it stay together.
 part proofs/condense
 
 import ./quilt { Puzzle }
@@ -31,12 +32,13 @@ pub fn Scene.summarized(self) -> Int {
 pub fn total_beats(scenes: [Scene]) -> Int { scenes.sum(scene => scene.kind.beats) }
 
 // Shows as much as fits in `beats`. The placements that were never taken back are always shown, so
-// the result is longer if there's no room even for those and the summaries between them.
-pub fn plan(steps: [Step], beats: Int) -> List<Scene> {
+// the result is longer if there's no room even for those and the summaries between them. The
+// steps at the `asked` positions are then shown as well, however long that takes.
+pub fn plan(steps: [Step], beats: Int, asked: Set<Size> = Set()) -> List<Scene> {
   proved require are_consecutive(steps)
   claim result.sum(scene => scene.shown()) + result.sum(scene => scene.summarized()) == steps.size
   claim covers(result, steps.size)
-  claim every scene in result { suits(scene, steps) }
+  claim every scene in result { suits(scene, steps) and hides_none(scene, asked) }
 
   var outline = Outline { steps, runs: find_runs(steps), is_open: List.filled(steps.size, false) }
   var spare = beats - total_beats(outline.scenes())
@@ -48,6 +50,7 @@ pub fn plan(steps: [Step], beats: Int) -> List<Scene> {
   // the tree shows where the work went.
   spare -= outline.open_in_order(spare * 2 / 3, size => size)
   spare -= outline.open_in_order(spare, size => -size)
+  outline.open_around(asked)
   outline.scenes()
 }
 
@@ -98,6 +101,13 @@ pub spec fn suits(scene: Scene, steps: [Step]) -> Bool {
   }
 }
 
+// Whether the scene keeps the asked steps out of any summary.
+pub spec fn hides_none(scene: Scene, asked: Set<Size>) -> Bool {
+  if scene.kind is :summary {
+    every step in asked { not scene.from <= step < scene.to }
+  }
+}
+
 // The run that starts at some step. `retreat` is the step that ends its first dead end, and `end`
 // is just after its last.
 data Run { retreat: Size, end: Size }
@@ -137,8 +147,10 @@ fn Outline.scenes(self) -> List<Scene> {
     // The scenes so far account for just the steps before `from`.
     invariant scenes.sum(scene => scene.shown()) + scenes.sum(scene => scene.summarized()) == from
 
-    scene = if not @is_open[from] and @runs[from] is some(run) {
-      Scene { kind: :summary, from, to: run.end }
+    // A lone placement and its retreat are as quick to show as to summarize.
+    to = @closed_until(from)
+    scene = if to > from + 2 {
+      Scene { kind: :summary, from, to }
     } else {
       Scene {
         kind: if @steps[from].move is :retreat { :retreat } else { :placement },
@@ -152,6 +164,13 @@ fn Outline.scenes(self) -> List<Scene> {
   }
 
   scenes
+}
+
+// The end of the unopened dead ends that come one after another from step `from`, if any do.
+fn Outline.closed_until(self, from: Size) -> Size {
+  var to = from
+  while to < @steps.size and not @is_open[to] and @runs[to] is some(run) { to = run.retreat + 1 }
+  to
 }
 
 fn Outline.run(self, start: Size) -> Run { @runs[start] else panic("a run starts there") }
@@ -204,4 +223,14 @@ fn Outline.open_in_order(edit self, allowance: Int, priority: fn(Int) -> Int) ->
   }
 
   spent
+}
+
+// Opens each dead end that has an asked step in it.
+fn Outline.open_around(edit self, asked: Set<Size>) {
+  if asked.is_empty() { return }
+  var next_asked = @steps.size
+  for at in reverse 0..@steps.size {
+    if asked.has(at) { next_asked = at }
+    if @runs[at] is some(run) and next_asked <= run.retreat { @is_open[at] = true }
+  }
 }

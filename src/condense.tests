@@ -15,8 +15,8 @@ fn sketched(sketch: Str) -> List<Step> {
 }
 
 // Returns the sketch with each summary replaced by its size.
-fn condensed(sketch: Str, beats: Int) -> Text {
-  plan(sketched(sketch), beats)
+fn condensed(sketch: Str, beats: Int, asked: [Size] = []) -> Text {
+  plan(sketched(sketch), beats, Set.of(asked))
     .map(scene => match scene.kind {
       :placement => "("
       :retreat => ")"
@@ -71,4 +71,34 @@ test "a search that just fits is shown in full" (seed: u64, limit: u8) {
   steps = search.solve(samples.scraps(seed), Int(limit)).steps
   beats = steps.size + steps.count(step => step.move == :retreat)
   expect plan(steps, beats).all(scene => scene.kind != :summary)
+}
+
+test "a question opens the dead ends around it, and those on either side stay together" {
+  sketch = "()()(()()(())()())()()((())("
+  expect condensed(sketch, 0) == "[22]([4]("
+  expect condensed(sketch, 0, [each(4, 17)]) == "[4]([12])[4]([4]("
+  expect condensed(sketch, 0, [each(9..=12)]) == "[4]([4](())[4])[4]([4]("
+  expect condensed(sketch, 0, [0, 21]) == "()[18]()([4]("
+}
+
+test "a leftover of two steps is shown" {
+  expect condensed("()()()(", 0, [2]) == "()()()("
+  expect condensed("(())(())(", 0, [0]) == "(())[4]("
+}
+
+test "asking for a step that's shown anyway changes nothing" (seed: u64, limit: u8, beats: u8) {
+  steps = search.solve(samples.scraps(seed), Int(limit)).steps
+  scenes = plan(steps, Int(beats))
+  shown = scenes.filter(scene => scene.kind != :summary).map(scene => scene.from)
+  expect plan(steps, Int(beats), Set.of(shown)) == scenes
+}
+
+test "a summary with no question in it stays as it was" (seed: u64, beats: u8, picks: List<u8>) {
+  steps = search.solve(samples.scraps(seed), 300).steps
+  asked: List<Size> = picks.map(pick => Int(pick))
+  scenes = plan(steps, Int(beats), Set.of(asked))
+  for scene in plan(steps, Int(beats)) {
+    is_opened = scene.kind == :summary and asked.any(step => scene.from <= step < scene.to)
+    expect scenes.has(scene) != is_opened
+  }
 }
