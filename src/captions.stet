@@ -16,6 +16,10 @@ pub fn caption(puzzle: Puzzle, shot: Shot) -> Caption {
       headline: "Fill the grid so that no matching fabrics touch.",
       detail: "Place the first option that fits. When none is left, take back the last patch and try its next option.",
     }
+    :question => Caption {
+      headline: "What happens next?",
+      detail: "Square {shot.square + 1} is the first empty one. Work out which of its options clash, and then decide on the next step.",
+    }
     :placement(choice, options) => placement(shot, choice, options)
     :retreat(undone, options) => retreat(puzzle, shot, undone, options)
     :summary(found) => summary(puzzle, shot.square, found)

@@ -92,7 +92,12 @@ fn animate(puzzle: Puzzle, options: Options) {
 fn save_slides(puzzle: Puzzle, options: Options, path: Path) {
   found = search.solve(puzzle, options.limit)
   board = storyboard.make_lesson(
-    puzzle, found, options.time, options.pace, folder.max_slides,
+    puzzle,
+    found,
+    options.time,
+    options.pace,
+    Set(),
+    folder.max_slides,
   ) catch e {
     fail Failure.bad_input(
       "there would be {e.count.with_commas()} slides, but the most is {folder.max_slides}"

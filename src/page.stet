@@ -67,7 +67,7 @@ fn accent(event: Event) -> Str {
     :placement(_, _) | :ending(:finished) => svg.placing
     :retreat(_, _) | :ending(:impossible) => svg.retreating
     :summary(_) => svg.condensing
-    :opening | :ending(:limit_reached) => svg.ink
+    :opening | :question | :ending(:limit_reached) => svg.ink
   }
 }
 

@@ -1,8 +1,8 @@
 import ./samples
 import ./search
 
-fn slides_of(puzzle: Puzzle, limit: Size) -> List<Text> {
-  board = storyboard.make(puzzle, search.solve(puzzle, limit), 1m, 1s)
+fn slides_of(puzzle: Puzzle, limit: Size, asked: [Size] = []) -> List<Text> {
+  board = storyboard.make_lesson(puzzle, search.solve(puzzle, limit), 1m, 1s, Set.of(asked), 999)
   List.filled_by(board.shots.size, at => draw_slide(puzzle, board, at))
 }
 
@@ -21,4 +21,20 @@ test "a slide tells of no retreat or ending that's still to come" {
   slides = slides_of(samples.two_retreats(), 3)
   expect slides.map(slide => slide.contains("so take back A")) == [false, false, true, true, true]
   expect slides.map(slide => slide.contains("Undecided")) == [false, false, false, false, true]
+}
+
+test "a question has no clashes, even hidden, and no sign of the retreat that follows" {
+  slides = slides_of(samples.two_retreats(), 100, [1])
+  (question, answer) = (slides[2], slides[3])
+  expect question.contains(">What happens next?<") and question.contains(">Options for square 2<")
+  expect question.contains("1 shown + 0 summarized")
+  for giveaway in [
+    "crosses-",
+    "veils-",
+    "Nothing fits",
+    "take back A",
+    "stroke=\"{svg.retreating}",
+  ] {
+    expect answer.contains(giveaway) and not question.contains(giveaway)
+  }
 }

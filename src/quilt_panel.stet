@@ -79,6 +79,7 @@ fn QuiltPanel.patch(self, stay: Stay, tray: Tray) -> Html {
 
 fn QuiltPanel.explanation(self, shot: Shot) -> Html {
   match shot.event {
+    :question => @view.during(shot.span, @outline(shot.square, svg.ink))
     :placement(_, _) => @view.during(shot.span, @outline(shot.square, svg.placing))
     :retreat(_, options) => {
       culprits = options.culprits(shot.neighbors)

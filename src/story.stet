@@ -15,7 +15,7 @@ pub spec fn shown_quilt(shots: [Shot]) -> [Choice] {
   match last.event {
     :placement(choice, _) => before + [choice]
     :retreat(_, _) => before[..max(before.size - 1, 0)]
-    :opening | :summary(_) | :ending(_) => before
+    :opening | :question | :summary(_) | :ending(_) => before
   }
 }
 
@@ -38,6 +38,7 @@ pub spec fn is_true_shot(puzzle: Puzzle, search: Search, before: Tally, shot: Sh
     and shot.failed == taken_back(steps[..from], layout.size)
     and match shot.event {
       :opening => shot.tally == before and from == 0
+      :question => shot.tally == before
       :placement(choice, options) =>
         is_one_shown and steps[from].move == :place(choice) and steps[from].options == options
       :retreat(undone, options) => is_one_shown
@@ -69,6 +70,7 @@ pub spec fn is_honest_shot(puzzle: Puzzle, quilt: [Choice], shot: Shot) -> Bool 
     and (every choice in shot.failed { is_dead_end(puzzle, quilt + [choice]) })
     and match shot.event {
       :opening => quilt.is_empty()
+      :question => true
       :placement(choice, options) => counts(options, puzzle, quilt, all_choices(puzzle))
         and is_legal(puzzle, quilt + [choice])
         and (shot.failed + [choice]).is_prefix_of(fitting(puzzle, quilt, all_choices(puzzle)))

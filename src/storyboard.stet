@@ -13,10 +13,12 @@ import ./story {
 }
 
 const opening_beats = 2
+const question_beats = 1
 const ending_beats = 3
 
 pub type Event =
   | opening
+  | question  // It holds nothing of the step that it asks about, which is the next shot.
   | placement(Choice, Options)
   | retreat(Choice, Options)  // The choice is the one that's taken back.
   | summary(Digest)
@@ -65,43 +67,60 @@ pub fn make(puzzle: Puzzle, search: Search, running_time: Duration, pace: Durati
   claim run_until(result.shots, running_time) and result.running_time == running_time
 
   scenes = condense.plan(search.steps, scene_beats(running_time, pace))
-  film(puzzle, search, scenes, running_time)
+  film(puzzle, search, scenes, Set(), running_time)
 }
 
 pub data TooManySlides { count: Int }
 
-// The shots that `make` would give, to be drawn as slides.
+// The shots that `make` would give, to be drawn as slides. The steps at the `asked` positions are
+// shown too, each after a question.
 pub fn make_lesson(
   puzzle: Puzzle,
   search: Search,
   running_time: Duration,
   pace: Duration,
+  asked: Set<Size>,
   max_slides: Size,
 ) -> Storyboard {
   require pace > 0s, running_time > 0s
   proved require is_search_of(puzzle, search)
   claim if succeeds { is_story_of(puzzle, search, result) }
 
-  scenes = condense.plan(search.steps, scene_beats(running_time, pace))
-  count = scenes.size + 2  // The two are the opening and the ending.
+  scenes = condense.plan(search.steps, scene_beats(running_time, pace), asked)
+
+  // The two are the opening and the ending.
+  count = scenes.size + question_count(scenes, asked) + 2
   if count > max_slides { fail TooManySlides { count } }
 
   // A slide is an instant within its shot, so each needs some time, however short the animation is.
-  film(puzzle, search, scenes, 1s * count)
+  film(puzzle, search, scenes, asked, 1s * count)
 }
 
 fn scene_beats(running_time: Duration, pace: Duration) -> Int {
   running_time / pace - opening_beats - ending_beats
 }
 
-fn film(puzzle: Puzzle, search: Search, scenes: [Scene], running_time: Duration) -> Storyboard {
+fn question_count(scenes: [Scene], asked: Set<Size>) -> Int {
+  scenes.count(scene => asked.has(scene.from))
+}
+
+fn film(
+  puzzle: Puzzle,
+  search: Search,
+  scenes: [Scene],
+  asked: Set<Size>,
+  running_time: Duration,
+) -> Storyboard {
   require running_time > 0s
   proved require is_search_of(puzzle, search) and condense.covers(scenes, search.steps.size)
   proved require every scene in scenes { condense.suits(scene, search.steps) }
   claim is_story_of(puzzle, search, result)
   claim run_until(result.shots, running_time) and result.running_time == running_time
 
-  total_beats = opening_beats + condense.total_beats(scenes) + ending_beats
+  total_beats = opening_beats
+    + condense.total_beats(scenes)
+    + question_beats * question_count(scenes, asked)
+    + ending_beats
   var reel = Reel { running_time, total_beats }
   reel.shoot(puzzle, :opening, opening_beats)
   proof one_more_shot(puzzle, search, [], reel.shots[0])
@@ -109,9 +128,13 @@ fn film(puzzle: Puzzle, search: Search, scenes: [Scene], running_time: Duration)
     invariant is_in_step(reel, puzzle, search)
     invariant reel.running_time == running_time and reel.total_beats == total_beats
     invariant is_on_time(reel)
-      and reel.beats == opening_beats + scenes[..at].sum(done => done.kind.beats)
+      and reel.beats
+        == opening_beats
+          + scenes[..at].sum(done => done.kind.beats)
+          + question_beats * question_count(scenes[..at], asked)
     invariant total(reel.tally) == if at == 0 { 0 } else { scenes[at - 1].to }
 
+    if asked.has(scene.from) { reel.shoot(puzzle, :question, question_beats) }
     reel.play(puzzle, search, scene)
   }
 

@@ -29,7 +29,7 @@ test "the shots fill the running time with no gap, and count each step" (
     match shot.event {
       :placement(_, _) | :retreat(_, _) => tally.shown += 1
       :summary(found) => tally.summarized += found.steps
-      :opening | :ending(_) => {}
+      :opening | :question | :ending(_) => {}
     }
 
     expect shot.span.start == now and shot.span.end >= now and shot.tally == tally
@@ -63,4 +63,33 @@ test "the patches that stay to the end are the search's layout" (
   run = solver.solve(puzzle, Int(limit))
   stays = make(puzzle, run, 1s * (Int(seconds) + 1), 1s).stays()
   expect stays.filter(stay => stay.removed is none).map(stay => stay.choice) == run.layout
+}
+
+test "a question comes just before each asked step, and has the state before it" (
+  seed: u64,
+  seconds: u8,
+  picks: List<u8>,
+) {
+  puzzle = samples.scraps(seed)
+  run = solver.solve(puzzle, 300)
+  asked: List<Size> = picks.map(pick => Int(pick) % run.steps.size)
+  shots = make_lesson(puzzle, run, 1s * (Int(seconds) + 1), 1s, Set.of(asked), 999).shots
+  var found = Set<Int>()
+  for at, shot in shots {
+    if shot.event is not :question { continue }
+    answer = shots[at + 1]
+    expect answer.event is :placement(_, _) | :retreat(_, _)
+    expect shot == Shot { ..answer, span: shot.span, event: :question, tally: shots[at - 1].tally }
+    found.add(shot.tally.shown + shot.tally.summarized)
+  }
+
+  expect found == Set.of(asked.map(step => Int(step)))
+  expect shots.count(shot => shot.event is :question) == found.size
+}
+
+test "questions count toward the limit on slides" {
+  puzzle = samples.two_retreats()
+  run = solver.solve(puzzle, 100)
+  expect make_lesson(puzzle, run, 1m, 1s, Set.of([0, 5]), 10).shots.size == 10
+  expect make_lesson(puzzle, run, 1m, 1s, Set.of([0, 5]), 9) fails TooManySlides { count: 10 }
 }

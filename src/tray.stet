@@ -39,18 +39,24 @@ pub fn Tray.center(self, choice: Choice) -> Point {
 }
 
 pub fn Tray.draw(self, puzzle: Puzzle, board: Storyboard, view: View) -> Html {
-  var parts: List<Html> = [svg.panel(@area), @key(), @clash_marks(puzzle)]
+  shots = view.shots(board.shots)
+  has_clashes = shots.any(shot => shows_clashes(shot))
+  var parts: List<Html> = [svg.panel(@area), @key(has_clashes)]
+  if has_clashes { parts.push(@clash_marks(puzzle)) }
   for choice in all_options(puzzle) {
     parts.push(fabrics.draw_thumbnail(choice, @center(choice), @patch_size()))
   }
 
-  for shot in view.shots(board.shots) { parts.push(view.in_shot(shot, @marks(shot))) }
+  for shot in shots { parts.push(view.in_shot(shot, @marks(shot))) }
   for stay in board.stays() {
     parts.push(view.between(stay.placed.end, stay.removed?.end, @cover(stay)))
   }
 
   Html.join(parts)
 }
+
+// At a question, students work the clashes out.
+fn shows_clashes(shot: Shot) -> Bool { shot.event is not :question }
 
 fn all_options(puzzle: Puzzle) -> List<Choice> {
   var options = List<Choice>()
@@ -61,12 +67,16 @@ fn all_options(puzzle: Puzzle) -> List<Choice> {
   options
 }
 
-fn Tray.key(self) -> Html {
+fn Tray.key(self, has_clashes: Bool) -> Html {
   font = Font { size: 14.0, color: svg.muted }
   x = @area.width - 450.0
   Html.join([
-    svg.clash_badge(@area.at(x, 17.0), 9.0),
-    svg.text("clashes on this side", @area.at(x + 15.0, 17.0), font),
+    if has_clashes { svg.clash_badge(@area.at(x, 17.0), 9.0) } else { "" },
+    svg.text(
+      if has_clashes { "clashes on this side" } else { "clashes aren't marked" },
+      @area.at(x + 15.0, 17.0),
+      font,
+    ),
     svg.failed_badge(@area.at(x + 190.0, 17.0), 9.0),
     svg.text("already tried, and led to a dead end", @area.at(x + 205.0, 17.0), font),
   ])
@@ -134,10 +144,11 @@ fn Tray.marks(self, shot: Shot) -> Html {
   var parts: List<Html> = [
     svg.text("Options for square {shot.square + 1}", @area.at(16.0, 17.0), font),
   ]
-  for layer in Layer.all {
-    if shot.neighbors.above is some(fabric) { parts.push("<use href='#{layer}-top{fabric}'/>") }
-
-    if shot.neighbors.left is some(fabric) { parts.push("<use href='#{layer}-left{fabric}'/>") }
+  if shows_clashes(shot) {
+    for layer in Layer.all {
+      if shot.neighbors.above is some(fabric) { parts.push("<use href='#{layer}-top{fabric}'/>") }
+      if shot.neighbors.left is some(fabric) { parts.push("<use href='#{layer}-left{fabric}'/>") }
+    }
   }
 
   for choice in shot.failed {

@@ -20,7 +20,7 @@ pub fn grow(shots: [Shot]) -> Tree {
       }
       :summary(_) | :ending(:limit_reached) => nodes.push(node)
       :retreat(_, _) => nodes[path.remove(shot.square)].retreat = at
-      :ending(:finished | :impossible) => {}
+      :question | :ending(:finished | :impossible) => {}
     }
   }
 

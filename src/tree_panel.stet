@@ -178,7 +178,7 @@ fn TreePanel.node(self, puzzle: Puzzle, node: Node) -> Html {
     :placement(choice, _) => @patch(node, choice)
     :summary(found) => @summary(node, found)
     :ending(_) => @disk(center, "?")
-    :opening | :retreat(_, _) => @disk(center, "")
+    :opening | :question | :retreat(_, _) => @disk(center, "")
   }
 
   // Pointing at a dead end repeats why it failed, but not on a slide from before it did.
