@@ -131,11 +131,24 @@ pub fn ending(outcome: Outcome, steps: Int) -> Caption {
   }
 }
 
+// A line for each question, with its slide and the headline of the slide that answers it.
+pub fn answer_key(puzzle: Puzzle, shots: [Shot]) -> List<Text> {
+  var lines = List<Text>()
+  for at, shot in shots {
+    if shot.event is not :question { continue }
+    answer = shots[at + 1]
+    step = answer.tally.shown + answer.tally.summarized
+    lines.push("Slide {at + 1} asks step {step.with_commas()}: {caption(puzzle, answer).headline}")
+  }
+
+  lines
+}
+
 pub fn account(tally: Tally) -> Text {
   "{tally.shown.with_commas()} shown + {tally.summarized.with_commas()} summarized = {step_count(tally.shown + tally.summarized)}"
 }
 
-fn step_count(steps: Int) -> Text { steps.with_noun("step", "steps") }
+pub fn step_count(steps: Int) -> Text { steps.with_noun("step", "steps") }
 
 // Patches are lettered like a spreadsheet's columns: A to Z, and then AA.
 pub fn patch_name(patch: Size) -> Text {

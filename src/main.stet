@@ -1,8 +1,9 @@
 // backtrack PATCHES --grid 3x3 --time 90s --out quilt.svg
-// backtrack PATCHES --grid 3x3 --slides lesson
+// backtrack PATCHES --grid 3x3 --slides lesson --ask 8,40-42
 import cli
 import io
 import system
+import ./asking { StepRange }
 import ./captions
 import ./folder
 import ./page
@@ -22,6 +23,7 @@ data Options {
   pace: Positive = 1s,      // the least time to show a placement for
   out: cli.File?,           // where to save the SVG, in place of printing it
   slides: cli.File?,        // a folder to save slides in, in place of the animation
+  ask: Text?,               // the steps to ask the class about in the slides, such as 8,40-42
 }
 
 Options is cli.Cli {
@@ -29,7 +31,8 @@ Options is cli.Cli {
   grid as "-g --grid COLUMNSxROWS",
   time as "-t --time",
   out as "-o --out",
-  slides as "--slides FOLDER"
+  slides as "--slides FOLDER",
+  ask as "--ask STEPS"
 }
 
 type Failure = bad_input(Text) | write_failed(Text)
@@ -54,6 +57,12 @@ fn read_puzzle(options: Options) -> Puzzle {
   puzzle
 }
 
+fn read_ranges(options: Options) -> List<StepRange> {
+  text = options.ask else return []
+  if options.slides is none { fail Failure.bad_input("--ask needs --slides") }
+  asking.parse(text) catch mistake { fail Failure.bad_input(mistake.message()) }
+}
+
 // Only a regular file is read, since reading a pipe or a terminal would wait.
 fn holds(path: Path, bytes: [u8]) -> Bool {
   stat = io.stat(path) else return false
@@ -69,9 +78,10 @@ fn run(options: Options) {
     fail Failure.bad_input("--slides can't be used with --out")
   }
 
+  ranges = read_ranges(options)
   puzzle = read_puzzle(options)
   if options.slides is some(slides) {
-    save_slides(puzzle, options, slides.path())
+    save_slides(puzzle, options, ranges, slides.path())
   } else {
     animate(puzzle, options)
   }
@@ -89,15 +99,14 @@ fn animate(puzzle: Puzzle, options: Options) {
   }
 }
 
-fn save_slides(puzzle: Puzzle, options: Options, path: Path) {
+fn save_slides(puzzle: Puzzle, options: Options, ranges: [StepRange], path: Path) {
   found = search.solve(puzzle, options.limit)
+  asked = asking.positions(ranges, found.steps.size) catch mistake {
+    fail Failure.bad_input(mistake.message())
+  }
+
   board = storyboard.make_lesson(
-    puzzle,
-    found,
-    options.time,
-    options.pace,
-    Set(),
-    folder.max_slides,
+    puzzle, found, options.time, options.pace, asked, folder.max_slides,
   ) catch e {
     fail Failure.bad_input(
       "there would be {e.count.with_commas()} slides, but the most is {folder.max_slides}"
@@ -115,6 +124,7 @@ fn save_slides(puzzle: Puzzle, options: Options, path: Path) {
 
   report_result(found, board.tally)
   io.print_error("Saved {board.shots.size} slides.")
+  for line in captions.answer_key(puzzle, board.shots) { io.print_error(line) }
 }
 
 fn report_result(found: Search, tally: Tally) {
