@@ -9,7 +9,10 @@ pub data Node { shot: Size, parent: Size?, depth: Size, retreat: Size? = none, x
 
 pub data Tree { nodes: List<Node>, width: F64 }
 
-pub fn grow(shots: [Shot]) -> Tree {
+// Where a node goes above its children. A centered one shows whether more of them are to come.
+pub type Alignment = centered | first_child
+
+pub fn grow(shots: [Shot], alignment: Alignment = :centered) -> Tree {
   var nodes = List<Node>(), path = List<Size>()
   for at, shot in shots {
     node = Node { shot: at, parent: path.last(), depth: path.size }
@@ -24,7 +27,7 @@ pub fn grow(shots: [Shot]) -> Tree {
     }
   }
 
-  width = spread(edit nodes, shots)
+  width = spread(edit nodes, shots, alignment)
   Tree { nodes, width }
 }
 
@@ -43,9 +46,9 @@ pub fn leaf_width(shot: Shot) -> F64 {
   max(1.6, 0.5 * F64(found.steps.with_commas().size))
 }
 
-// Lines the leaves up in the order that they were reached, and centers each other node over its
+// Lines the leaves up in the order that they were reached, and puts each other node above its
 // children. Returns the total width.
-fn spread(edit nodes: List<Node>, shots: [Shot]) -> F64 {
+fn spread(edit nodes: List<Node>, shots: [Shot], alignment: Alignment) -> F64 {
   var children = List.filled(nodes.size, List<Size>())
   for at, node in nodes {
     if node.parent is some(parent) { children[parent].push(at) }
@@ -62,7 +65,12 @@ fn spread(edit nodes: List<Node>, shots: [Shot]) -> F64 {
   // Children come after their parent, so going backward places them first.
   for at in reverse 0..nodes.size {
     if children[at].first() is some(first) and children[at].last() is some(last) {
-      nodes[at].x = (nodes[first].x + nodes[last].x) / 2.0
+      nodes[at].x = match alignment {
+        :centered => (nodes[first].x + nodes[last].x) / 2.0
+
+        // This is where it would be as a leaf, even if that child is a wider one.
+        :first_child => nodes[first].x - (leaf_width(shots[nodes[first].shot]) - 1.0) / 2.0
+      }
     }
   }
 

@@ -24,10 +24,20 @@ test "a search that was cut short ends in a node for what wasn't tried" {
 
 test "a node is in its square's row, and overlaps no other" (seed: u64, limit: u16, seconds: u8) {
   shots = shots_of(samples.scraps(seed), Int(limit), 1s * (Int(seconds) + 1))
-  tree = grow(shots)
+  tree = grow(shots, each(Alignment.all))
   for at, node in tree.nodes {
     expect at == 0 or node.depth == shots[node.shot].square + 1
     expect 0.5 <= node.x <= tree.width - 0.499
     expect tree.nodes[..at].all(other => other.depth != node.depth or node.x - other.x > 0.999)
+  }
+}
+
+test "on slides, no later shot moves a node" (seed: u64, seconds: u8) {
+  shots = shots_of(samples.scraps(seed), 300, 1s * (Int(seconds) + 1))
+  whole = grow(shots, :first_child).nodes
+  for count in 1..shots.size {
+    for at, node in grow(shots[..count], :first_child).nodes {
+      expect (node.x - whole[at].x).abs() < 0.001
+    }
   }
 }

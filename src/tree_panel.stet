@@ -33,7 +33,7 @@ type TreePanel {
 }
 
 pub fn draw(puzzle: Puzzle, shots: [Shot], area: Area, view: View) -> Html {
-  grown = tree.grow(shots)
+  grown = tree.grow(shots, if view is :still(_) { :first_child } else { :centered })
   squares = puzzle.grid.squares()
   folded = folded_squares(grown, shots, squares)
   label_width = if folded > 0 { folded_label_width } else { plain_label_width }
