@@ -753,4 +753,5 @@ def main():
     assert seen == CASES, CASES - seen
 
 
-main()
+if __name__ == "__main__":
+    main()

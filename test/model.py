@@ -1,4 +1,4 @@
-"""A plain search, written from the spec, for animation.py to compare the SVG with."""
+"""A plain search, written from the spec, for animation.py and slides.py to compare the SVGs with."""
 
 TOP, RIGHT, BOTTOM, LEFT = range(4)
 

@@ -1,4 +1,4 @@
-"""Reads an animated SVG as a flat list of shapes, each with its place and its time on screen."""
+"""Reads an animation or a slide as a flat list of shapes, each with its place and its time on screen."""
 import cmath
 import math
 import re
@@ -143,7 +143,7 @@ def flatten(element, outer, by_id):
         is_curved = "A" in element.find(SVG + "path").get("d")
         yield replace(shape, kind="u-turn" if is_curved else "cross")
     else:
-        assert tag in ("svg", "g"), tag
+        assert tag in ("svg", "g", "a"), tag
         if tag == "g" and element.find(SVG + "title") is not None:
             shape = replace(shape, node=element)
         for child in element:
