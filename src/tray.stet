@@ -4,7 +4,7 @@ import markup
 import ./captions
 import ./fabrics
 import ./motion { View }
-import ./quilt { Choice, Puzzle }
+import ./quilt { Choice, Fabric, Neighbors, Puzzle }
 import ./storyboard { Shot, Stay, Storyboard }
 import ./svg { Area, Font, Point }
 
@@ -42,7 +42,12 @@ pub fn Tray.draw(self, puzzle: Puzzle, board: Storyboard, view: View) -> Html {
   shots = view.shots(board.shots)
   has_clashes = shots.any(shot => shows_clashes(shot))
   var parts: List<Html> = [svg.panel(@area), @key(has_clashes)]
-  if has_clashes { parts.push(@clash_marks(puzzle)) }
+  if has_clashes {
+    parts.push(@clash_marks(puzzle, (side, fabric) => {
+      view is :animated or shots.any(shot => side.neighbor(shot.neighbors) == fabric)
+    }))
+  }
+
   for choice in all_options(puzzle) {
     parts.push(fabrics.draw_thumbnail(choice, @center(choice), @patch_size()))
   }
@@ -83,8 +88,9 @@ fn Tray.key(self, has_clashes: Bool) -> Html {
 }
 
 // Which options clash depends only on the neighboring fabrics. So the marks are defined once for
-// each fabric and side, and the file doesn't grow by a mark for every option in every shot.
-fn Tray.clash_marks(self, puzzle: Puzzle) -> Html {
+// each fabric and side, and the file doesn't grow by a mark for every option in every shot. A slide
+// only needs those of its own square's neighbors.
+fn Tray.clash_marks(self, puzzle: Puzzle, is_needed: fn(Side, Fabric) -> Bool) -> Html {
   var groups = List<Html>()
   offset = 0.34 * @patch_size()
   for side in Side.all {
@@ -95,6 +101,7 @@ fn Tray.clash_marks(self, puzzle: Puzzle) -> Html {
     }
 
     for fabric, choices in clashing {
+      if not is_needed(side, fabric) { continue }
       veils = choices.map(choice => @veil(choice))
       crosses = choices.map(choice => {
         center = @center(choice)
@@ -119,6 +126,10 @@ type Layer = veils | crosses
 table Side | x: F64 | y: F64 {
   top      | 0.0    | -1.0
   left     | -1.0   | 0.0
+}
+
+fn Side.neighbor(self, neighbors: Neighbors) -> Fabric? {
+  if self is :top { neighbors.above } else { neighbors.left }
 }
 
 fn Tray.veil(self, choice: Choice) -> Html {

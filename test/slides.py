@@ -90,6 +90,9 @@ def check_markup(slide, number, count):
         assert element.tag[len(SVG) :] in tags, element.tag
         assert not {"display", "visibility", "opacity", "style"} & set(element.attrib)
         assert element.tag != SVG + "use" or element.get("href")[1:] in slide.by_id
+    used = {use.get("href")[1:] for use in slide.root.iter(SVG + "use")}
+    unused = [name for name in slide.by_id if name.startswith(("veils", "crosses")) and name not in used]
+    assert not unused or slide.caption.startswith("Finished")  # A full quilt has no square in hand.
     links = {link.find(SVG + "text").text: link.get("href") for link in slide.root.iter(SVG + "a")}
     neighbors = {"Back": number - 1, "Next": number + 1}
     assert links == {words: f"{to:03}.svg" for words, to in neighbors.items() if 1 <= to <= count}
