@@ -135,12 +135,17 @@ fn find_runs(steps: [Step]) -> List<Run?> {
 }
 
 type Outline { steps: [Step], runs: List<Run?>, is_open: List<Bool> }
-  claim are_runs_of(@runs, @steps)
+  claim are_consecutive(@steps) and are_runs_of(@runs, @steps)
 
 fn Outline.scenes(self) -> List<Scene> {
   claim result.sum(scene => scene.shown()) + result.sum(scene => scene.summarized()) == @steps.size
   claim covers(result, @steps.size)
   claim every scene in result { suits(scene, @steps) }
+  claim every scene in result {
+    if scene.kind is :summary {
+      every step in scene.from..scene.to { is_closed_in(self, step) }
+    }
+  }
 
   var scenes = List<Scene>(), from = 0
   while from < @steps.size {
@@ -168,6 +173,9 @@ fn Outline.scenes(self) -> List<Scene> {
 
 // The end of the unopened dead ends that come one after another from step `from`, if any do.
 fn Outline.closed_until(self, from: Size) -> Size {
+  claim result == from or are_dead_ends(@steps, from, result)
+  claim every step in from..result { is_closed_in(self, step) }
+
   var to = from
   while to < @steps.size and not @is_open[to] and @runs[to] is some(run) { to = run.retreat + 1 }
   to
@@ -227,9 +235,21 @@ fn Outline.open_in_order(edit self, allowance: Int, priority: fn(Int) -> Int) ->
 
 // Opens each dead end that has an asked step in it.
 fn Outline.open_around(edit self, asked: Set<Size>) {
+  claim every step in asked { not is_closed_in(self, step) }
+
   if asked.is_empty() { return }
   var next_asked = @steps.size
   for at in reverse 0..@steps.size {
+    invariant every step in asked {
+      if at <= step { next_asked <= step }
+    }
+
+    invariant every start in at..@steps.size {
+      if @runs[start] is some(run) and @is_open.get(start) == false {
+        every step in asked { not start <= step <= run.retreat }
+      }
+    }
+
     if asked.has(at) { next_asked = at }
     if @runs[at] is some(run) and next_asked <= run.retreat { @is_open[at] = true }
   }

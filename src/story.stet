@@ -111,6 +111,21 @@ pub spec fn is_story_of(puzzle: Puzzle, search: Search, board: Storyboard) -> Bo
     and is_honest(puzzle, board.shots)
 }
 
+// Whether `shot` keeps to the questions, if it comes after `before`. It doesn't summarize an asked
+// step, and it shows one exactly if `before` is a question.
+pub spec fn follows_questions(before: Shot, shot: Shot, asked: Set<Size>) -> Bool {
+  is_shown = shot.event is :placement(_, _) | :retreat(_, _)
+  has_asked = any step in asked { total(before.tally) <= step < total(shot.tally) }
+  (before.event is :question) == has_asked and if has_asked { is_shown }
+}
+
+// Each asked step is shown just after a question, and there are no other questions.
+pub spec fn asks_just(shots: [Shot], asked: Set<Size>) -> Bool {
+  shots.first() is some(first)
+    and first.event is :opening
+    and every at in 1..shots.size { follows_questions(shots[at - 1], shots[at], asked) }
+}
+
 // The shots follow one another with no gap, from the start until `end`.
 pub spec fn run_until(shots: [Shot], end: Duration) -> Bool {
   last = shots.last() else return end == 0s

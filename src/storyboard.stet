@@ -9,7 +9,8 @@ import ./search {
   Options, Outcome, Search, Step, are_due, are_true_steps, is_search_of, replayed, taken_back,
 }
 import ./story {
-  are_true_shots, is_honest, is_story_of, is_true_shot, run_until, shown_quilt, tally_after, total,
+  are_true_shots, asks_just, is_honest, is_story_of, is_true_shot, run_until, shown_quilt,
+  tally_after, total,
 }
 
 const opening_beats = 2
@@ -84,7 +85,11 @@ pub fn make_lesson(
 ) -> Storyboard {
   require pace > 0s, running_time > 0s
   proved require is_search_of(puzzle, search)
-  claim if succeeds { is_story_of(puzzle, search, result) }
+  claim if succeeds {
+    is_story_of(puzzle, search, result) and asks_just(result.shots, asked)
+  }
+
+  claim if succeeds { result.shots.size <= max_slides }
 
   scenes = condense.plan(search.steps, scene_beats(running_time, pace), asked)
 
@@ -113,8 +118,12 @@ fn film(
 ) -> Storyboard {
   require running_time > 0s
   proved require is_search_of(puzzle, search) and condense.covers(scenes, search.steps.size)
-  proved require every scene in scenes { condense.suits(scene, search.steps) }
-  claim is_story_of(puzzle, search, result)
+  proved require every scene in scenes {
+    condense.suits(scene, search.steps) and condense.hides_none(scene, asked)
+  }
+
+  claim is_story_of(puzzle, search, result) and asks_just(result.shots, asked)
+  claim result.shots.size == scenes.size + question_count(scenes, asked) + 2
   claim run_until(result.shots, running_time) and result.running_time == running_time
 
   total_beats = opening_beats
@@ -133,8 +142,16 @@ fn film(
           + scenes[..at].sum(done => done.kind.beats)
           + question_beats * question_count(scenes[..at], asked)
     invariant total(reel.tally) == if at == 0 { 0 } else { scenes[at - 1].to }
+    invariant reel.shots.size == 1 + at + question_count(scenes[..at], asked)
+    invariant asks_just(reel.shots, asked)
+      and reel.shots[reel.shots.size - 1].event is not :question
 
-    if asked.has(scene.from) { reel.shoot(puzzle, :question, question_beats) }
+    if asked.has(scene.from) {
+      spec before = reel.shots
+      reel.shoot(puzzle, :question, question_beats)
+      proof one_more_shot(puzzle, search, before, reel.shots[before.size])
+    }
+
     reel.play(puzzle, search, scene)
   }
 
@@ -185,6 +202,10 @@ fn Reel.play(edit self, puzzle: Puzzle, search: Search, scene: Scene) {
   claim is_in_step(self, puzzle, search) and total(@tally) == scene.to
   proved require is_on_time(self) and @beats + scene.kind.beats <= @total_beats
   claim is_on_time(self) and @beats == old @beats + scene.kind.beats
+  claim @shots.last() is some(shot)
+    and @shots == old @shots + [shot]
+    and shot.event is not :question
+    and (scene.kind is :summary or shot.event is :placement(_, _) | :retreat(_, _))
 
   spec earlier = @shots
   @tally.shown += scene.shown()

@@ -4,7 +4,9 @@ part of condense
 
 spec fn are_runs_of(runs: [Run?], steps: [Step]) -> Bool {
   runs.size == steps.size and every start, entry in runs {
-    if entry is some(run) { are_dead_ends(steps, start, run.end) }
+    if entry is some(run) {
+      are_dead_ends(steps, start, run.retreat + 1) and are_dead_ends(steps, start, run.end)
+    }
   }
 }
 
@@ -16,5 +18,12 @@ spec fn are_unmatched(retreats: [Size], steps: [Step], from: Int) -> Bool {
       and steps[retreat].move is :retreat
       and steps[retreat].square == steps[from].square - (retreats.size - 1 - index)
       and every at in from..retreat { square_after(steps[at]) >= steps[retreat].square }
+  }
+}
+
+// Whether `step` is in a dead end that hasn't been opened. Only such a step can be summarized.
+spec fn is_closed_in(outline: Outline, step: Int) -> Bool {
+  any start, entry in outline.runs {
+    entry is some(run) and start <= step <= run.retreat and outline.is_open.get(start) == false
   }
 }
