@@ -9,6 +9,16 @@ grep -q '^Undecided' report
 grep -q '= 3,000,000 steps$' report
 test "$(wc -c < long.svg)" -lt 1000000
 
+"$PROGRAM" hopeless --grid 5x5 --limit 300000 --slides long --ask 150000 2> report
+grep -q 'asks step 150,000' report
+
+"$PROGRAM" hopeless --grid 5x5 --limit 300000 --slides long --ask 1-300000 2> report && exit 1
+grep -q '600,002 slides' report
+
+# This is the most slides that there can be.
+"$PROGRAM" "$(dirname "$0")/../examples/sampler.txt" --grid 3x3 --limit 997 --time 1h --slides long 2> report
+grep -q 'Slide 999 of 999' long/999.svg
+
 for patch in $(seq 2500); do echo "a$patch b$patch c$patch d$patch"; done > many
 "$PROGRAM" many --grid 50x50 --time 1h --out large.svg 2> report
 grep -q '^2,500 shown + 0 summarized' report
