@@ -40,7 +40,8 @@
 - On a line that reads both by its spaces and by its commas, the quotes win: until the first dividing
   comma, a word that begins with a quote is a quoted name if the quote is closed.
 - A very large animation isn't refused. A limit of 50 million steps can take 4 GB of memory, and
-  `--time 10m --pace 10ms` can write an SVG of 200 MB.
+  `--time 10m --pace 10ms` can write an SVG of 200 MB. Each slide draws every patch, so a lesson with
+  a thousand patches can fill 4 GB.
 - Squares are filled in reading order. Patches are tried in the order listed, each turning clockwise.
 - A turn that looks like an earlier one of the same patch isn't an option. Two identical patches are
   both tried, as a plain backtracker would. Patches are never flipped over.

@@ -19,9 +19,41 @@ Those are the three ways that a search can end: **finished**, **no layout exists
 | `--limit 5000` | the most steps, where a step places a patch or takes one back | 100000 |
 | `--pace 2s` | the least time for a placement. A retreat gets twice that, and a summary three times | 1s |
 | `--out FILE` | where to save the SVG | it's printed |
+| `--slides FOLDER` | save slides there, in place of the animation | |
+| `--ask 8,40-42` | in the slides, ask the class about these steps | |
 
 A longer time or a quicker pace shows more steps. The search keeps every step, at about 80 bytes
 each, and ten million steps on 5x5 take 2 seconds.
+
+## A lesson
+To go at your own speed, save slides. Make them once, and find the steps that are worth a question
+by the total at the top of their slides. Then make them again with `--ask`.
+
+    tmp/main examples/sampler.txt --grid 3x3 --slides tmp/lesson
+    tmp/main examples/sampler.txt --grid 3x3 --slides tmp/lesson --ask 8-9
+
+The second command reports this, with your answer key at the end:
+
+    Finished in 1,387 steps. Every square is filled, and no matching fabrics touch.
+    47 shown + 1,340 summarized = 1,387 steps
+    Saved 59 slides.
+    Slide 9 asks step 8: Nothing fits square 8, so take back E.
+    Slide 11 asks step 9: Place E turned 90° on square 7.
+
+Open tmp/lesson/001.svg in a browser and click Next, or put the files in your own presentation.
+
+- **The slides** are the opening, the ending, and each placement, retreat and summary that the
+  animation would have. So `--time` and `--pace` choose how many there are, up to 999.
+- **A question** is an extra slide, "What happens next?", just before its step. Its tray marks the
+  options that were tried, and leaves the clashes to the class. Write step 1,200 as `1200`, since a
+  comma divides steps.
+- **Asking inside a summary** opens it, to show that step and the placement and retreat of each dead
+  end around it. The rest stays summarized, except for a leftover of just two steps.
+- **The folder** is made if it's missing, and the slides of an earlier run are replaced or removed.
+  Anything else is yours, and so is a slide that you've edited. If one of those has a name that the
+  lesson needs, the command names it and changes nothing.
+
+The tree has one layout for the whole lesson, so its width and any folded row hint at what's to come.
 
 ## The patches
 Write a patch on each line, as its top, right, bottom and left fabrics. They're lettered from A.
@@ -70,8 +102,9 @@ can a folded tree's, if it has many rows left or many dead ends side by side.
 
 ## What's proved
 The program turns the search into a list of shots, each with the facts that its picture and caption
-need, and then draws them. The proofs reach as far as that list, and hold for every puzzle. To
-read the rules themselves, start with src/legal.stet for quilts and src/story.stet for shots.
+need, and then draws them. The proofs reach as far as that list, and hold for every puzzle, in the
+animation and in slides. To read the rules themselves, start with src/legal.stet for quilts and
+src/story.stet for shots.
 
 - **The quilt.** After each step and each shot, no patch is used twice and no matching fabrics
   touch. That goes for the faded patches of a fast forward too. The steps that are shown make the
@@ -93,7 +126,13 @@ read the rules themselves, start with src/legal.stet for quilts and src/story.st
   of steps and of each kind of retreat, its first placements and its depth are right. Its faded
   patches were really tried. The place where it says that nothing fit is real, with the right
   fabrics to blame and the right count, and no other was commoner.
-- **The time.** The shots follow one another with no gap or overlap, and end at the running time.
+- **The time.** The animation's shots follow one another with no gap or overlap, and end at the
+  running time.
+- **Questions.** Each asked step is shown, just after a question, and there are no other questions.
+  A question adds nothing to the count, and has the square and the tried options from before its
+  step.
+- **The folder.** A file is only removed after it has passed the test for being a slide, and slides
+  are only saved by a call that won't replace a file.
 
 The proofs are about runs that finish. That the program doesn't hang or panic is only tested, and
 indexes and arithmetic that the compiler can't prove safe are checked as it runs.
@@ -103,14 +142,18 @@ indexes and arithmetic that the compiler can't prove safe are checked as it runs
   comments, deciding which names are the same fabric, and passing them on. The proofs take the
   result as given.
 - **The choices:** which dead ends to condense, which attempts a fast forward shows, and how the time
-  is shared among the shots, including `--pace`.
+  is shared among the shots, including `--pace`. That a question opens no more than it has to.
 - **After the shots:** the rest of the wording, the report on standard error, the tree's shape and
-  its folding, and all of the drawing and its timing.
-- **Saving:** that `--out` doesn't replace the list of patches.
+  its folding, and all of the drawing and its timing. That includes the answer key, and that a slide
+  draws nothing of later steps, nor a question of its answer.
+- **Saving:** that `--out` doesn't replace the list of patches. Telling a slide from any other file,
+  which goes by a checksum at its end, and that no old slide is left. The refusals.
 
 The solver is also compared with a plain recursive one. test/animation.py, which needs Python 3,
 reads the SVG itself, for 72 made-up puzzles of up to 20 squares and the examples above. It compares
 the captions, the quilt, the tray, the tree and the timeline with a search of its own, including
 when each mark comes and goes. It checks that no letter is turned, and that those in the 5x5
-example's tree are at least 9 pixels, on a page that's 1280 wide. It doesn't use a browser, so
-nothing tests how one plays the file.
+example's tree are at least 9 pixels, on a page that's 1280 wide. test/slides.py reads every slide of
+28 lessons in the same way, and works out for itself which there should be. Neither uses a browser,
+so nothing tests how one plays the file or follows a link, or how a presentation program draws a
+slide.
