@@ -1,34 +1,34 @@
 # Notes
 
 ## Open questions about the spec
-- **May the tree's layout hint at an answer?** Slides keep one layout, so it has room for all that's
-  to come. Here that counts as layout, even on a question. A student who knows the rules could tell
-  that a patch in the folded row is never taken back, or that a tree which has reached the right edge
-  gets no more branches. Unfolding the row for a question would make its letters too small again.
-- **Is an edited slide still a slide?** Here it's the teacher's own file. So it's refused if its name
-  is needed, and otherwise it stays in the folder, beside the new lesson. An unchanged slide is
-  replaced or removed under any name from 001.svg to 999.svg, even if she copied it there.
+- **What should `--no-turns` say when it runs out of options?** The ticket doesn't say, and a plain
+  "No layout exists." would break rule 4, since turning a patch may still finish the quilt. Here it
+  says "No layout exists without turning.", and that turning may or may not give one. It doesn't
+  search again with turns to find out.
 
 ## Rules that must always hold
 1. No patch is on the quilt twice.
 2. A finished quilt fills the grid, and has no matching fabrics touching.
 3. The steps shown plus the steps summarized equal the steps that the solver took.
 4. Students are told that no layout exists only if none does. Reaching the step limit is never
-   presented as that.
+   presented as that, and nor is running out of options with `--no-turns`.
 5. The reason given for a retreat is the real one.
 6. The solver takes no more steps than the limit, and the animation lasts the running time.
 7. The puzzle that's solved is the one that was written: no patch is added, and no name is split or
    cut short without a refusal, beyond a comment as README.md describes it.
 8. Putting quotes around names, or headings above the list, never changes the animation.
 9. Wherever a patch is at rest, its letter is upright.
-10. A question never gives away its answer. Nothing on it tells whether a patch will be placed or
-    taken back, or which will be placed.
+10. A question never gives away its answer. Apart from the tree's layout, nothing on it tells whether
+    a patch will be placed or taken back, or which will be placed.
 11. Slides are as truthful as the animation, whatever is asked: every step is shown or summarized
     exactly once, and each reason and ending is real.
 12. Apart from the tree's layout, a slide holds nothing of later steps or the ending, even hidden or
     when pointed at.
 13. The folder of slides never mixes two lessons after a successful run, and no file of the teacher's
-    own is ever lost. A refusal changes nothing.
+    own is ever lost. A slide that she has edited is her own file. A refusal changes nothing.
+14. With `--no-turns`, no patch is ever shown turned: on the quilt, faded in a summary, in the tree or
+    in the tray.
+15. `--no-turns` has no effect on an animation, a slide or a report that's made without it.
 
 ## Other rules
 - A step is placing a patch or taking one back. An option that clashes is crossed out without a
@@ -45,6 +45,8 @@
 - Squares are filled in reading order. Patches are tried in the order listed, each turning clockwise.
 - A turn that looks like an earlier one of the same patch isn't an option. Two identical patches are
   both tried, as a plain backtracker would. Patches are never flipped over.
+- With `--no-turns`, the opening tells students that no patch is turned. "Nothing fits" and "dead end"
+  then speak of the patches as they're listed.
 - A search that settles the question on its last allowed step isn't undecided.
 - Fewer patches than squares is a mistake in the input, and no animation is made.
 - Fabric names that differ only in case, spacing or invisible characters are the same fabric, so
@@ -65,6 +67,11 @@
 - On a placement's slide, the tray still has the patch, with a ring around the turn that was chosen.
 - On slides, each node of the tree is above its first child, and not centered over them all, since
   that would show whether another is coming.
+- Slides keep one layout for the tree, which may hint at what's to come, even on a question. A patch in
+  the folded row is never taken back, and a tree that has reached the right edge gets no more branches.
+- An edited slide is refused if its name is needed, and otherwise stays beside the new lesson. An
+  unchanged one is replaced or removed under any name from 001.svg to 999.svg, even if she copied it
+  there.
 - `--ask` takes only digits, commas and dashes, with no spaces. A comma always divides two steps.
 - A link or a folder is never one of the slides, wherever it leads.
 - The old slides are removed before the new ones are saved, so a run that fails partway can leave
