@@ -31,16 +31,21 @@ pub spec fn matches_left(puzzle: Puzzle, layout: [Choice], square: Int, choice: 
     and fabric_at(puzzle, layout[square - 1], right) == fabric_at(puzzle, choice, left)
 }
 
+spec fn is_allowed_turn(puzzle: Puzzle, choice: Choice) -> Bool {
+  puzzle.allows_turns or choice.turn == 0
+}
+
 // Whether `choice` may go on `square`, given what `layout` has on the squares before that.
 pub spec fn may_place(puzzle: Puzzle, layout: [Choice], square: Int, choice: Choice) -> Bool {
   0 <= square <= layout.size
     and choice.patch < puzzle.patches.size
+    and is_allowed_turn(puzzle, choice)
     and (every earlier in 0..square { layout[earlier].patch != choice.patch })
     and not matches_above(puzzle, layout, square, choice)
     and not matches_left(puzzle, layout, square, choice)
 }
 
-// No patch is used twice, and no matching fabrics touch.
+// No patch is used twice or turned when it mayn't be, and no matching fabrics touch.
 pub spec fn is_legal(puzzle: Puzzle, layout: [Choice]) -> Bool {
   every square in 0..layout.size { may_place(puzzle, layout, square, layout[square]) }
 }
@@ -71,9 +76,11 @@ pub spec fn is_new_look(puzzle: Puzzle, choice: Choice) -> Bool {
     and (choice.turn <= 2 or not look_alike(puzzle, choice, Choice { ..choice, turn: 2 }))
 }
 
-// The next square's options are the unused patches, in each turn that looks different.
+// The next square's options are the unused patches, in each allowed turn that looks different.
 pub spec fn is_option(puzzle: Puzzle, layout: [Choice], choice: Choice) -> Bool {
-  is_new_look(puzzle, choice) and every placed in layout { placed.patch != choice.patch }
+  is_allowed_turn(puzzle, choice)
+    and is_new_look(puzzle, choice)
+    and every placed in layout { placed.patch != choice.patch }
 }
 
 // Whether `choice` is an option for the next square, and clashes on just the sides that are given.
@@ -89,7 +96,7 @@ pub spec fn clashes_on(
     and matches_left(puzzle, layout, layout.size, choice) == beside
 }
 
-// Every patch in all four turns, in the order that they're tried.
+// Every patch in all four turns, in the order that any which are options are tried.
 pub spec fn all_choices(puzzle: Puzzle) -> [Choice] {
   claim result.size == 4 * puzzle.patches.size
   claim every at, choice in result { choice.patch == at / 4 and choice.turn == at % 4 }

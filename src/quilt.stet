@@ -32,7 +32,12 @@ pub data Grid { columns: Length, rows: Length }
 
 pub fn Grid.squares(self) -> Size { @columns * @rows }
 
-pub data Puzzle { grid: Grid, patches: List<Patch>, fabrics: List<Text> }
+pub data Puzzle { grid: Grid, patches: List<Patch>, fabrics: List<Text>, allows_turns: Bool = true }
+
+// How many of a patch's turns are options, starting with the way that it's listed.
+pub fn Puzzle.turn_count(self, patch: Patch) -> Int {
+  if @allows_turns { patch.turn_count() } else { 1 }
+}
 
 // The patch as it lies on the quilt.
 pub fn Puzzle.face(self, choice: Choice) -> Patch { @patches[choice.patch].turned(choice.turn) }

@@ -10,6 +10,8 @@ pub fn puzzle(columns: Length, rows: Length, patches: Str) -> Puzzle {
 // The red patch B only fits once A has been turned twice, so there are two short dead ends.
 pub fn two_retreats() -> Puzzle { puzzle(2, 1, "red red red blue\nred red red red") }
 
+pub fn without_turns(take original: Puzzle) -> Puzzle { Puzzle { ..original, allows_turns: false } }
+
 // There are four seams and only three blue sides, so every branch is a dead end.
 pub fn impossible() -> Puzzle {
   puzzle(2, 2, "blue red red red\n".repeat(3) + "red red red red")

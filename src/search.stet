@@ -1,5 +1,5 @@
 // The backtracking search. It fills the squares in reading order, and for each it tries the unused
-// patches in the order that they were listed, each through its turns.
+// patches in the order that they were listed, each through its turns if the puzzle allows them.
 part proofs/search
 
 import ./legal {
@@ -8,7 +8,7 @@ import ./legal {
 }
 import ./quilt { Choice, Neighbors, Puzzle }
 
-// What became of a square's options, which are the unused patches in each turn that looks
+// What became of a square's options, which are the unused patches in each allowed turn that looks
 // different. Those that clash are eliminated, and those that fit are tried in order.
 pub data Options { fit: Int = 0, clash_above: Int = 0, clash_left: Int = 0, clash_both: Int = 0 }
 
@@ -57,6 +57,8 @@ pub fn Step.apply(self, edit layout: List<Choice>) {
   }
 }
 
+// `impossible` is about the puzzle as it was set. If that allows no turns, a layout may exist with
+// them.
 pub type Outcome = finished | impossible | limit_reached
 
 // `layout` is what was on the quilt when the search stopped.
@@ -203,7 +205,7 @@ fn next_fit(puzzle: Puzzle, layout: [Choice], is_used: [Bool], from: Int) -> Cho
   neighbors = puzzle.next_neighbors(layout)
   for position in from..4 * puzzle.patches.size {
     choice = Choice { patch: position / 4, turn: position % 4 }
-    if is_used[choice.patch] or choice.turn >= puzzle.patches[choice.patch].turn_count() {
+    if is_used[choice.patch] or choice.turn >= puzzle.turn_count(puzzle.patches[choice.patch]) {
       continue
     }
 
@@ -227,7 +229,8 @@ fn count_options(puzzle: Puzzle, layout: [Choice], is_used: [Bool]) -> Options {
       continue
     }
 
-    for turn in 0..patch.turn_count() {
+    turn_count = puzzle.turn_count(patch)
+    for turn in 0..turn_count {
       invariant counts(options, puzzle, layout, all_choices(puzzle)[..4 * index + turn])
 
       spec choice = all_choices(puzzle)[4 * index + turn]
@@ -244,7 +247,7 @@ fn count_options(puzzle: Puzzle, layout: [Choice], is_used: [Bool]) -> Options {
       }
     }
 
-    proof skipping_is_safe(options, puzzle, layout, 4 * index + patch.turn_count(), 4 * index + 4)
+    proof skipping_is_safe(options, puzzle, layout, 4 * index + turn_count, 4 * index + 4)
   }
 
   options

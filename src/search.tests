@@ -15,7 +15,7 @@ fn Model.fill(edit self, puzzle: Puzzle) -> Bool {
     if @patches.has(index) { continue }
     var sides: List<Int> = [patch.top, patch.right, patch.bottom, patch.left]
     var seen = List<List<Int>>()
-    for turn in 0..4 {
+    for turn in 0..(if puzzle.allows_turns { 4 } else { 1 }) {
       if not seen.has(sides) {
         above = row > 0 and @sides[(row - 1) * columns + column][2] == sides[0]
         left = column > 0 and @sides[row * columns + column - 1][1] == sides[3]
@@ -45,7 +45,7 @@ fn Model.fill(edit self, puzzle: Puzzle) -> Bool {
 }
 
 test "the steps, and the options recorded with them, are a plain search's" (seed: u64) {
-  puzzle = samples.scraps(seed)
+  puzzle = Puzzle { ..samples.scraps(seed), allows_turns: each(true, false) }
   var model = Model {}
   is_possible = model.fill(puzzle)
   search = solve(puzzle, 10_000_000)
@@ -68,8 +68,17 @@ test "a dead end is undone, and the next turn is tried" {
   expect search.steps[1].options == Options { clash_left: 1 }
 }
 
+test "without turns, a dead end is undone, and the next patch is tried" {
+  (a, b) = (Choice { patch: 0, turn: 0 }, Choice { patch: 1, turn: 0 })
+  moves: List<Move> = [:place(a), :retreat, :place(b), :place(a)]
+  search = solve(samples.without_turns(samples.two_retreats()), 100)
+  expect search.steps.map(step => step.move) == moves
+  expect search.steps[0].options == Options { fit: 2 }
+}
+
 test "a limit that's even one step short decides nothing, and one that's exact decides" {
-  puzzle = each(samples.two_retreats(), samples.impossible())
+  sample = each(samples.two_retreats(), samples.impossible())
+  puzzle = Puzzle { ..sample, allows_turns: each(true, false) }
   whole = solve(puzzle, 10_000)
   expect whole.outcome != :limit_reached
   expect solve(puzzle, whole.steps.size) == whole
