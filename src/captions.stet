@@ -7,13 +7,20 @@ import ./storyboard { Shot, Tally }
 pub data Caption { headline: Text, detail: Text }
 
 pub fn caption(puzzle: Puzzle, shot: Shot) -> Caption {
-  claim (result.headline == "No layout exists.") == (shot.event is :ending(:impossible))
+  claim (result.headline == "No layout exists.")
+    == (shot.event is :ending(:impossible) and puzzle.allows_turns)
+  claim (result.headline == "No layout exists without turning.")
+    == (shot.event is :ending(:impossible) and not puzzle.allows_turns)
   claim result.headline.starts_with("Undecided") == (shot.event is :ending(:limit_reached))
   claim result.headline.starts_with("Finished") == (shot.event is :ending(:finished))
 
   match shot.event {
     :opening => Caption {
-      headline: "Fill the grid so that no matching fabrics touch.",
+      headline: if puzzle.allows_turns {
+        "Fill the grid so that no matching fabrics touch."
+      } else {
+        "Fill the grid so that no matching fabrics touch, without turning any patch."
+      },
       detail: "Place the first option that fits. When none is left, take back the last patch and try its next option.",
     }
     :question => Caption {
@@ -23,7 +30,7 @@ pub fn caption(puzzle: Puzzle, shot: Shot) -> Caption {
     :placement(choice, options) => placement(shot, choice, options)
     :retreat(undone, options) => retreat(puzzle, shot, undone, options)
     :summary(found) => summary(puzzle, shot.square, found)
-    :ending(outcome) => ending(outcome, shot.tally.shown + shot.tally.summarized)
+    :ending(outcome) => ending(puzzle, outcome, shot.tally.shown + shot.tally.summarized)
   }
 }
 
@@ -114,11 +121,15 @@ fn summary(puzzle: Puzzle, square: Size, found: Digest) -> Caption {
   Caption { headline: "Fast forward {step_count(found.steps)}: {branches}.", detail }
 }
 
-pub fn ending(outcome: Outcome, steps: Int) -> Caption {
+pub fn ending(puzzle: Puzzle, outcome: Outcome, steps: Int) -> Caption {
   match outcome {
     :finished => Caption {
       headline: "Finished in {step_count(steps)}.",
       detail: "Every square is filled, and no matching fabrics touch.",
+    }
+    :impossible if not puzzle.allows_turns => Caption {
+      headline: "No layout exists without turning.",
+      detail: "Every option for square 1 led to a dead end, which took {step_count(steps)} to show. Turning patches may or may not give a layout.",
     }
     :impossible => Caption {
       headline: "No layout exists.",

@@ -21,6 +21,18 @@ test "each step is told with its reason" {
   ]
 }
 
+test "a search without turns doesn't deny a layout that turning would give" {
+  expect search.solve(samples.needs_a_turn(), 100).outcome == :finished
+  expect script(samples.without_turns(samples.needs_a_turn()), 100, 1m) == [
+    "Fill the grid so that no matching fabrics touch, without turning any patch. Place the first option that fits. When none is left, take back the last patch and try its next option.",
+    "Place A on square 1. No option clashes here. This is try 1 of the 2 that fit.",
+    "Nothing fits square 2, so take back A. Every option clashes: 1 with the red on the left.",
+    "Place B on square 1. No option clashes here. This is try 2 of the 2 that fit.",
+    "Nothing fits square 2, so take back B. Every option clashes: 1 with the red on the left.",
+    "No layout exists without turning. Every option for square 1 led to a dead end, which took 4 steps to show. Turning patches may or may not give a layout.",
+  ]
+}
+
 test "a summary says how long it is and where it got stuck" {
   expect script(samples.two_retreats(), 100, 10s)[1]
     == "Fast forward 4 steps: 2 options for square 1 are dead ends. Nothing fit 2 times, at square 2 because of red on the left."
@@ -42,10 +54,12 @@ test "a clash names the fabric on each side that's to blame" {
 }
 
 test "only a search that ran out of options says that no layout exists" (seed: u64, limit: u8) {
-  puzzle = samples.scraps(seed)
+  puzzle = Puzzle { ..samples.scraps(seed), allows_turns: each(true, false) }
   outcome = search.solve(puzzle, Int(limit)).outcome
   lines = script(puzzle, Int(limit), 30s)
   expect lines.any(line => line.contains("No layout")) == (outcome == :impossible)
+  expect lines.any(line => line.contains("No layout exists."))
+    == (outcome == :impossible and puzzle.allows_turns)
   expect lines[lines.size - 1].starts_with("Undecided") == (outcome == :limit_reached)
 }
 

@@ -93,7 +93,7 @@ fn animate(puzzle: Puzzle, options: Options) {
   picture = page.draw(puzzle, board)
   io.save_or_print(options.out?.path(), add => add(picture)) catch e { fail cannot_write(e) }
 
-  report_result(found, board.tally)
+  report_result(puzzle, found, board.tally)
   if board.beat < options.pace {
     io.print_error("The animation is faster than --pace, since {options.time} is too short for it.")
   }
@@ -122,13 +122,13 @@ fn save_slides(puzzle: Puzzle, options: Options, ranges: [StepRange], path: Path
     }
   }
 
-  report_result(found, board.tally)
+  report_result(puzzle, found, board.tally)
   io.print_error("Saved {board.shots.size} slides.")
   for line in captions.answer_key(puzzle, board.shots) { io.print_error(line) }
 }
 
-fn report_result(found: Search, tally: Tally) {
-  ending = captions.ending(found.outcome, found.steps.size)
+fn report_result(puzzle: Puzzle, found: Search, tally: Tally) {
+  ending = captions.ending(puzzle, found.outcome, found.steps.size)
   io.print_error("{ending.headline} {ending.detail}\n{captions.account(tally)}")
 }
 

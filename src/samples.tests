@@ -12,6 +12,9 @@ pub fn two_retreats() -> Puzzle { puzzle(2, 1, "red red red blue\nred red red re
 
 pub fn without_turns(take original: Puzzle) -> Puzzle { Puzzle { ..original, allows_turns: false } }
 
+// The blue side has to be turned to face the other patch.
+pub fn needs_a_turn() -> Puzzle { puzzle(2, 1, "blue red red red\nred red red red") }
+
 // There are four seams and only three blue sides, so every branch is a dead end.
 pub fn impossible() -> Puzzle {
   puzzle(2, 2, "blue red red red\n".repeat(3) + "red red red red")
