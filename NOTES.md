@@ -46,7 +46,7 @@
 - A turn that looks like an earlier one of the same patch isn't an option. Two identical patches are
   both tried, as a plain backtracker would. Patches are never flipped over.
 - With `--no-turns`, the opening tells students that no patch is turned. "Nothing fits" and "dead end"
-  then speak of the patches as they're listed.
+  then speak of the patches as they're listed. Each patch keeps its usual place in the tray.
 - A search that settles the question on its last allowed step isn't undecided.
 - Fewer patches than squares is a mistake in the input, and no animation is made.
 - Fabric names that differ only in case, spacing or invisible characters are the same fabric, so

@@ -18,6 +18,7 @@ type Positive = Duration where it > 0s, "must be more than zero"
 data Options {
   patches: cli.FileOrDash,  // a patch on each line, as its top, right, bottom and left fabrics
   grid: Text,               // columns by rows, such as 4x3
+  no_turns: Bool,           // try each patch only as it's listed, with its first fabric at the top
   time: Positive = 90s,     // how long the animation runs
   limit: Size = 100_000,    // the most steps that the search may take
   pace: Positive = 1s,      // the least time to show a placement for
@@ -54,7 +55,7 @@ fn read_puzzle(options: Options) -> Puzzle {
     fail Failure.bad_input("--out would overwrite the list of patches")
   }
 
-  puzzle
+  Puzzle { ..puzzle, allows_turns: not options.no_turns }
 }
 
 fn read_ranges(options: Options) -> List<StepRange> {

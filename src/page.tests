@@ -23,6 +23,12 @@ test "a slide tells of no retreat or ending that's still to come" {
   expect slides.map(slide => slide.contains("Undecided")) == [false, false, false, false, true]
 }
 
+test "without turns, the tray has each patch once, and speaks of no turns" {
+  opening = slides_of(samples.without_turns(samples.two_retreats()), 100)[0]
+  expect opening.count("href=\"#patch") == 2 and opening.count(" rotate(0) ") == 2
+  expect opening.contains(">The patches, with no turning<")
+}
+
 test "a question has no clashes, even hidden, and no sign of the retreat that follows" {
   slides = slides_of(samples.two_retreats(), 100, [1])
   (question, answer) = (slides[2], slides[3])

@@ -1,5 +1,5 @@
-// The tray below the quilt, which has every patch in each of its turns. In each shot it marks which
-// of them are eliminated for the square in hand, and why.
+// The tray below the quilt, which has every patch in each of its allowed turns. In each shot it
+// marks which of them are eliminated for the square in hand, and why.
 import markup
 import ./captions
 import ./fabrics
@@ -52,7 +52,7 @@ pub fn Tray.draw(self, puzzle: Puzzle, board: Storyboard, view: View) -> Html {
     parts.push(fabrics.draw_thumbnail(choice, @center(choice), @patch_size()))
   }
 
-  for shot in shots { parts.push(view.in_shot(shot, @marks(shot))) }
+  for shot in shots { parts.push(view.in_shot(shot, @marks(puzzle, shot))) }
   for stay in board.stays() {
     parts.push(view.between(stay.placed.end, stay.removed?.end, @cover(stay)))
   }
@@ -66,7 +66,7 @@ fn shows_clashes(shot: Shot) -> Bool { shot.event is not :question }
 fn all_options(puzzle: Puzzle) -> List<Choice> {
   var options = List<Choice>()
   for index, patch in puzzle.patches {
-    for turn in 0..patch.turn_count() { options.push(Choice { patch: index, turn }) }
+    for turn in 0..puzzle.turn_count(patch) { options.push(Choice { patch: index, turn }) }
   }
 
   options
@@ -146,10 +146,16 @@ fn Tray.ring(self, choice: Choice, color: Str) -> Html {
   )
 }
 
-fn Tray.marks(self, shot: Shot) -> Html {
+fn Tray.marks(self, puzzle: Puzzle, shot: Shot) -> Html {
   font = Font { size: 16.0, is_bold: true }
   if shot.event is :opening | :ending(:finished) {
-    return svg.text("The patches, in each turn that looks different", @area.at(16.0, 17.0), font)
+    which = if puzzle.allows_turns {
+      "in each turn that looks different"
+    } else {
+      "with no turning"
+    }
+
+    return svg.text("The patches, {which}", @area.at(16.0, 17.0), font)
   }
 
   var parts: List<Html> = [
