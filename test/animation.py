@@ -89,12 +89,14 @@ class Shot:
 class Film:
     """One run of the program, beside the model's search of the same puzzle."""
 
-    def __init__(self, patches, columns, rows, limit, seconds):
+    def __init__(self, patches, columns, rows, limit, seconds, allows_turns=True):
         self.patches, self.columns, self.rows, self.length = patches, columns, rows, 1000 * seconds
         self.fabrics = list(dict.fromkeys(fabric for sides in patches for fabric in sides))
-        self.ending, self.history = model.search(patches, columns, rows, limit)
+        self.allows_turns = allows_turns
+        self.ending, self.history = model.search(patches, columns, rows, limit, allows_turns)
 
         arguments = f"- --grid {columns}x{rows} --limit {limit} --time {seconds}s".split()
+        arguments += [] if allows_turns else ["--no-turns"]
         listing = "".join(" ".join(sides) + "\n" for sides in patches).encode()
         run = subprocess.run([os.environ["PROGRAM"], *arguments], input=listing, capture_output=True)
         assert run.returncode == 0, run.stderr
@@ -149,7 +151,7 @@ class Film:
                 yield shot, next(later, None)
 
     def options(self, layout):
-        return model.options(self.patches, self.columns, layout)
+        return model.options(self.patches, self.columns, layout, self.allows_turns)
 
     def face(self, choice):
         return model.turned(self.patches[choice[0]], choice[1])
@@ -158,7 +160,7 @@ class Film:
         return sum(not sides for sides in self.options(layout).values())
 
     def culprits(self, layout):
-        return model.culprits(self.patches, self.columns, layout)
+        return model.culprits(self.patches, self.columns, layout, self.allows_turns)
 
     def tried(self, shot):
         return model.tried(self.history[: shot.first + 1])
@@ -215,6 +217,15 @@ def check_letters(film):
             tip = shape.parts[-1]
             assert side_toward(tip.x - shape.x, tip.y - shape.y) == shape.value[1]
             assert math.dist(tip.at, shape.at) > button.scale * button.size("width") / 2
+
+
+def check_nothing_is_turned(shapes):
+    """No patch is turned anywhere, at rest or in flight, and no words tell of one that is."""
+    for shape in shapes:
+        assert shape.kind != "patch" or shape.degrees == 0, shape.value
+        assert all(move[0] != "rotate" for move in shape.moves), shape.value
+    for text in only(shapes, "text"):
+        assert not re.search("turned|each turn", f"{text.value} {text.tip}"), text.value
 
 
 def check_fabrics(film):
@@ -339,7 +350,8 @@ def check_captions(film):
     assert numbers(last.headline + last.detail)[-1] == len(film.history) - 1, last
     assert film.report.startswith(f"{last.headline} {last.detail}\n"), film.report
     words = " ".join(f"{text.value} {text.tip}" for text in only(film.shapes, "text"))
-    assert ("No layout" in words) == (film.ending == "No layout exists")
+    assert ("No layout" in words) == film.ending.startswith("No layout exists")
+    assert ("No layout exists." in words) == (film.ending == "No layout exists")
 
 
 def quilt_squares(film):
@@ -695,12 +707,26 @@ def films():
     yield stuck_early(1, 13)
     yield stuck_early(2, 13)
 
+    endings = set()
+    for _ in range(30):
+        columns, rows = rng.choice([(2, 1), (1, 3), (2, 2), (3, 2), (3, 3), (4, 4)])
+        patches = [
+            tuple(rng.choices(["red", "navy", "gold"], [2, 1, 1], k=4))
+            for _ in range(columns * rows + rng.randint(0, 1))
+        ]
+        limit, seconds = rng.choice([7, 3000, 3000]), rng.choice([2, 60])
+        film = Film(patches, columns, rows, limit, seconds, allows_turns=False)
+        endings.add(film.ending)
+        yield film
+    assert endings == {"Finished", "No layout exists without turning", "Undecided"}, endings
+
     # These are the examples in README.md.
     for film, ending in [
         (Film(example("sampler.txt"), 3, 3, 100_000, 90), "Finished"),
         (Film(example("impossible.txt"), 3, 2, 100_000, 90), "No layout exists"),
         (Film(example("sampler.txt"), 3, 3, 500, 90), "Undecided"),
         (Film(example("large.txt"), 5, 5, 100_000, 90), "Finished"),
+        (Film(example("sampler.txt"), 3, 3, 100_000, 90, allows_turns=False), "Finished"),
     ]:
         assert film.ending == ending
         yield film
@@ -750,6 +776,8 @@ def main():
         check_quilt_marks(film)
         check_tray(film)
         check_tree(film)
+        if not film.allows_turns:
+            check_nothing_is_turned(film.shapes)
     assert seen == CASES, CASES - seen
 
 

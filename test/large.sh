@@ -9,6 +9,11 @@ grep -q '^Undecided' report
 grep -q '= 3,000,000 steps$' report
 test "$(wc -c < long.svg)" -lt 1000000
 
+# Unturned, each patch's red top meets a red bottom, so the search never gets past the first row.
+"$PROGRAM" hopeless --grid 5x5 --no-turns --limit 3000000 --out long.svg 2> report
+grep -q '^Undecided' report
+grep -q '= 3,000,000 steps$' report
+
 "$PROGRAM" hopeless --grid 5x5 --limit 300000 --slides long --ask 150000 2> report
 grep -q 'asks step 150,000' report
 

@@ -7,12 +7,12 @@ def turned(sides, turn):
     return tuple(sides[(side - turn) % 4] for side in range(4))
 
 
-def options(patches, columns, layout):
+def options(patches, columns, layout, allows_turns):
     """Maps each option for the next square to the sides on which it clashes."""
     faces = [turned(patches[patch], turn) for patch, turn in layout]
     square, found = len(layout), {}
     for patch in sorted(set(range(len(patches))) - {patch for patch, _ in layout}):
-        for turn in range(4):
+        for turn in range(4) if allows_turns else [0]:
             face = turned(patches[patch], turn)
             if any(face == turned(patches[patch], earlier) for earlier in range(turn)):
                 continue
@@ -24,14 +24,14 @@ def options(patches, columns, layout):
     return found
 
 
-def search(patches, columns, rows, limit):
+def search(patches, columns, rows, limit, allows_turns):
     """Returns how the search ends, and the layout after each number of steps."""
     history = [[]]
 
     def fill(layout):
         if len(layout) == columns * rows or len(history) > limit + 1:
             return True
-        for choice, clashes in options(patches, columns, layout).items():
+        for choice, clashes in options(patches, columns, layout, allows_turns).items():
             if not clashes:
                 history.append(layout + [choice])
                 if fill(history[-1]):
@@ -39,7 +39,8 @@ def search(patches, columns, rows, limit):
                 history.append(layout)
         return False
 
-    ending = "Finished" if fill([]) else "No layout exists"
+    failure = "No layout exists" if allows_turns else "No layout exists without turning"
+    ending = "Finished" if fill([]) else failure
     return ("Undecided" if len(history) > limit + 1 else ending), history[: limit + 1]
 
 
@@ -51,9 +52,9 @@ def neighbors(patches, columns, layout):
     return {**found, LEFT: faces[-1][RIGHT]} if column else found
 
 
-def culprits(patches, columns, layout):
+def culprits(patches, columns, layout, allows_turns):
     """The neighbors that some option clashes with."""
-    sides = set().union(*options(patches, columns, layout).values())
+    sides = set().union(*options(patches, columns, layout, allows_turns).values())
     return {side: fabric for side, fabric in neighbors(patches, columns, layout).items() if side in sides}
 
 

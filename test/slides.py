@@ -25,6 +25,7 @@ CASES = {
     "a folded tree",
     "Finished",
     "No layout exists",
+    "No layout exists without turning",
     "Undecided",
 }
 
@@ -205,12 +206,13 @@ def check_tree(film, slides):
         seen.add("a folded tree")
 
 
-def check_lesson(patches, columns, rows, limit, seconds, steps):
+def check_lesson(patches, columns, rows, limit, seconds, steps, allows_turns=True):
     """Every lesson goes in the same folder, so each has to replace the one before it."""
-    film = Film(patches, columns, rows, limit, seconds)
+    film = Film(patches, columns, rows, limit, seconds, allows_turns)
     steps = [step for step in steps if step < len(film.history)]
     arguments = f"- --grid {columns}x{rows} --limit {limit} --time {seconds}s --slides lesson".split()
     arguments += ["--ask", ",".join(map(str, steps))] if steps else []
+    arguments += [] if allows_turns else ["--no-turns"]
     listing = "".join(" ".join(sides) + "\n" for sides in patches).encode()
     run = subprocess.run([os.environ["PROGRAM"], *arguments], input=listing, capture_output=True)
     assert (run.returncode, run.stdout) == (0, b""), run.stderr
@@ -228,6 +230,8 @@ def check_lesson(patches, columns, rows, limit, seconds, steps):
         check_quilt(film, slide)
         check_tray(film, slide)
         animation.check_letters(slide)
+        if not allows_turns:
+            animation.check_nothing_is_turned(slide.shapes)
         if kind == "question":
             answer = slides[number].shot
             key.append(f"Slide {number} asks step {end + 1:,}: {answer.headline}")
@@ -250,10 +254,13 @@ def main():
             for _ in range(columns * rows + rng.randint(0, 1))
         ]
         steps = [rng.randint(1, most) for most in (5, 20, 20, 100, 300)]
-        check_lesson(patches, columns, rows, rng.choice([0, 7, 300, 300]), rng.choice([2, 30]), steps)
+        limit, seconds = rng.choice([0, 7, 300, 300]), rng.choice([2, 30])
+        for allows_turns in (True, False):
+            check_lesson(patches, columns, rows, limit, seconds, steps, allows_turns)
 
     check_lesson(example("sampler.txt"), 3, 3, 100_000, 90, [])
     check_lesson(example("sampler.txt"), 3, 3, 100_000, 90, [8, 40, 41, 42, 700, 1387])
+    check_lesson(example("sampler.txt"), 3, 3, 100_000, 90, [5, 200, 459], allows_turns=False)
     check_lesson(example("large.txt"), 5, 5, 100_000, 30, [1, 5, 20, 100])
     assert seen == CASES, seen ^ CASES
 
