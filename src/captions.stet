@@ -1,7 +1,9 @@
 // The words that students read. Squares are numbered from 1, and patches are lettered from A.
 import ./digest { Digest }
+import ./legal { is_finished }
 import ./quilt { Choice, Fabric, Neighbors, Puzzle }
 import ./search { Options, Outcome }
+import ./story { is_honest_shot }
 import ./storyboard { Shot, Tally }
 
 pub data Caption { headline: Text, detail: Text }
@@ -13,6 +15,14 @@ pub fn caption(puzzle: Puzzle, shot: Shot) -> Caption {
     == (shot.event is :ending(:impossible) and not puzzle.allows_turns)
   claim result.headline.starts_with("Undecided") == (shot.event is :ending(:limit_reached))
   claim result.headline.starts_with("Finished") == (shot.event is :ending(:finished))
+
+  // Students are never told that no layout exists if they could make one, even with turns that the
+  // solver didn't try.
+  claim every quilt: List<Choice>, layout: List<Choice> {
+    if is_honest_shot(puzzle, quilt, shot) and result.headline == "No layout exists." {
+      not is_finished(Puzzle { ..puzzle, allows_turns: true }, layout)
+    }
+  }
 
   match shot.event {
     :opening => Caption {

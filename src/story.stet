@@ -61,13 +61,18 @@ pub spec fn are_true_shots(puzzle: Puzzle, search: Search, shots: [Shot]) -> Boo
   }
 }
 
+// Whether `choice` may go on the next square, but leads to no finished quilt.
+pub spec fn is_false_start(puzzle: Puzzle, quilt: [Choice], choice: Choice) -> Bool {
+  is_legal(puzzle, quilt + [choice]) and is_dead_end(puzzle, quilt + [choice])
+}
+
 // Whether a student could believe `shot`, with `quilt` on screen as it begins. This speaks only of
 // the puzzle, so it doesn't matter how the search was done.
 pub spec fn is_honest_shot(puzzle: Puzzle, quilt: [Choice], shot: Shot) -> Bool {
   is_legal(puzzle, quilt)
     and shot.square == quilt.size
     and are_neighbors(puzzle, quilt, shot.neighbors)
-    and (every choice in shot.failed { is_dead_end(puzzle, quilt + [choice]) })
+    and (every choice in shot.failed { is_false_start(puzzle, quilt, choice) })
     and match shot.event {
       :opening => quilt.is_empty()
       :question => true
@@ -88,7 +93,7 @@ pub spec fn is_honest_shot(puzzle: Puzzle, quilt: [Choice], shot: Shot) -> Bool 
 // Nothing that's skipped leads to a quilt, the faded patches keep the rules, and the snag is real.
 pub spec fn is_honest_summary(puzzle: Puzzle, quilt: [Choice], found: Digest) -> Bool {
   stuck = quilt + found.commonest.example
-  (every choice in found.branches { is_dead_end(puzzle, quilt + [choice]) })
+  (every choice in found.branches { is_false_start(puzzle, quilt, choice) })
     and (every glimpse in found.glimpses { is_legal(puzzle, quilt + glimpse) })
     and is_legal(puzzle, stuck)
     and stuck.size == found.commonest.square
@@ -98,6 +103,24 @@ pub spec fn is_honest_summary(puzzle: Puzzle, quilt: [Choice], found: Digest) ->
 
 pub spec fn is_honest(puzzle: Puzzle, shots: [Shot]) -> Bool {
   every at, shot in shots { is_honest_shot(puzzle, shown_quilt(shots[..at]), shot) }
+}
+
+spec fn are_as_listed(choices: [Choice]) -> Bool {
+  every choice in choices { choice.turn == 0 }
+}
+
+// Without turns, every patch that a shot has for the quilt, the tree or the tray is as it was
+// listed.
+pub proof fn no_patch_is_turned(puzzle: Puzzle, quilt: [Choice], shot: Shot) {
+  require is_honest_shot(puzzle, quilt, shot), not puzzle.allows_turns
+  claim are_as_listed(quilt) and are_as_listed(shot.failed)
+  claim match shot.event {
+    :placement(choice, _) | :retreat(choice, _) => choice.turn == 0
+    :summary(found) => are_as_listed(found.branches)
+      and are_as_listed(found.commonest.example)
+      and every glimpse in found.glimpses { are_as_listed(glimpse) }
+    :opening | :question | :ending(_) => true
+  }
 }
 
 // Whether the shots tell the whole search truly, from its first step to its outcome.

@@ -3,7 +3,7 @@ part proofs/storyboard
 
 import ./condense { Scene }
 import ./digest { Digest }
-import ./legal { is_dead_end }
+import ./legal { is_legal }
 import ./quilt { Choice, Neighbors, Puzzle }
 import ./search {
   Options, Outcome, Search, Step, are_due, are_true_steps, is_search_of, replayed, taken_back,

@@ -44,11 +44,12 @@ proof fn earlier_squares_are_left_alone(
 
 // A patch is only taken back from a dead end.
 proof fn what_was_taken_back_is_dead(puzzle: Puzzle, steps: [Step], taken: Int, square: Int) {
+  require every count in 0..=steps.size { is_legal(puzzle, replayed(steps[..count])) }
   require are_due(puzzle, steps),
     0 <= taken <= steps.size,
     0 <= square <= replayed(steps[..taken]).size
   claim every choice in taken_back(steps[..taken], square) {
-    is_dead_end(puzzle, replayed(steps[..taken])[..square] + [choice])
+    story.is_false_start(puzzle, replayed(steps[..taken])[..square], choice)
   }
 
   if taken > 0 and square <= replayed(steps[..taken - 1]).size {
