@@ -15,6 +15,7 @@ Those are the three ways that a search can end: **finished**, **no layout exists
 | Option | Meaning | Default |
 |-|-|-|
 | `--grid 4x3` | 4 columns and 3 rows | required |
+| `--no-turns` | try each patch only as it's listed, with its first fabric at the top | patches are turned |
 | `--time 2m` | how long the animation runs | 90s |
 | `--limit 5000` | the most steps, where a step places a patch or takes one back | 100000 |
 | `--pace 2s` | the least time for a placement. A retreat gets twice that, and a summary three times | 1s |
@@ -24,6 +25,20 @@ Those are the three ways that a search can end: **finished**, **no layout exists
 
 A longer time or a quicker pace shows more steps. The search keeps every step, at about 80 bytes
 each, and ten million steps on 5x5 take 2 seconds.
+
+## A simpler search
+For a class that's new to backtracking, add `--no-turns`. A square's options are then the unused
+patches, once each, in the order listed. It works with all the other options, including slides.
+
+    tmp/main examples/sampler.txt --grid 3x3 --no-turns --out tmp/first.svg
+
+The tray starts with 9 options in place of 33, and the command reports:
+
+    Finished in 459 steps. Every square is filled, and no matching fabrics touch.
+    47 shown + 412 summarized = 459 steps
+
+If such a search runs out of options, it says **No layout exists without turning.** There may still
+be one with some patches turned. To find out, run it again without `--no-turns`.
 
 ## A lesson
 To go at your own speed, save slides. Make them once, and find the steps that are worth a question
@@ -110,11 +125,15 @@ src/story.stet for shots.
   touch. That goes for the faded patches of a fast forward too. The steps that are shown make the
   quilt that the solver had at that point.
 - **The ending.** The last shot has the search's outcome. That's "finished" exactly when the grid is
-  full, and "no layout exists" only if no arrangement of the patches, in any turns, would do. Each
-  of the three headlines goes with its own outcome, and with no other shot.
+  full, and "No layout exists." only if no arrangement of the patches, in any turns, would do. With
+  `--no-turns` it's "No layout exists without turning.", and only if no arrangement of unturned
+  patches would do. Each of the four headlines goes with its own ending, and with no other shot.
+- **No turns.** With `--no-turns`, no shot has a turned patch, whether it's placed, taken back, faded
+  or listed as tried, and the numbers count each unused patch once. Below, an option, a dead end and
+  a finished quilt then mean those with no patch turned.
 - **The limit.** The solver never passes it, and ends as "undecided" only when it has taken that
-  many steps and isn't done. It says "no layout exists" exactly when it has tried and taken back
-  every option for square 1.
+  many steps and isn't done. It says that no layout exists, with or without turning, exactly when it
+  has tried and taken back every option for square 1.
 - **The count.** Each step is shown or is in exactly one summary. Each shot adds its own steps to
   the right total, and at the end the two add up to the steps taken.
 - **Placements.** Each is the next option that fits, in the order listed. The numbers of options
@@ -145,15 +164,16 @@ indexes and arithmetic that the compiler can't prove safe are checked as it runs
   is shared among the shots, including `--pace`. That a question opens no more than it has to.
 - **After the shots:** the rest of the wording, the report on standard error, the tree's shape and
   its folding, and all of the drawing and its timing. That includes the answer key, and that a slide
-  draws nothing of later steps, nor a question of its answer.
+  draws nothing of later steps, nor a question of its answer. It also includes that `--no-turns`
+  draws each patch once in the tray, and draws none turned.
 - **Saving:** that `--out` doesn't replace the list of patches. Telling a slide from any other file,
   which goes by a checksum at its end, and that no old slide is left. The refusals.
 
 The solver is also compared with a plain recursive one. test/animation.py, which needs Python 3,
-reads the SVG itself, for 72 made-up puzzles of up to 20 squares and the examples above. It compares
-the captions, the quilt, the tray, the tree and the timeline with a search of its own, including
-when each mark comes and goes. It checks that no letter is turned, and that those in the 5x5
-example's tree are at least 9 pixels, on a page that's 1280 wide. test/slides.py reads every slide of
-28 lessons in the same way, and works out for itself which there should be. Neither uses a browser,
-so nothing tests how one plays the file or follows a link, or how a presentation program draws a
-slide.
+reads the SVG itself, for the examples above and 102 made-up puzzles of up to 20 squares, 30 of them
+with `--no-turns`. It compares the captions, the quilt, the tray, the tree and the timeline with a
+search of its own, including when each mark comes and goes. It checks that no letter is turned, and
+that those in the 5x5 example's tree are at least 9 pixels, on a page that's 1280 wide.
+test/slides.py reads every slide of 54 lessons in the same way, 26 of them with `--no-turns`, and
+works out for itself which there should be. Neither uses a browser, so nothing tests how one plays
+the file or follows a link, or how a presentation program draws a slide.
