@@ -116,42 +116,45 @@ other tree keeps a row for each square, so on a large grid its letters can be to
 can a folded tree's, if it has many rows left or many dead ends side by side.
 
 ## What's proved
-The program turns the search into a list of shots, each with the facts that its picture and caption
-need, and then draws them. The proofs reach as far as that list, and hold for every puzzle, in the
-animation and in slides. To read the rules themselves, start with src/legal.stet for quilts and
+The program turns the search into a list of shots, and then draws them. A shot is one moment of the
+animation, or one slide: the opening, a placement, a retreat, a summary, a question or the ending.
+The proofs cover the facts in each shot, for every puzzle. Reading your list and drawing those facts
+are only tested. To read the rules themselves, start with src/legal.stet for quilts and
 src/story.stet for shots.
 
 - **The quilt.** After each step and each shot, no patch is used twice and no matching fabrics
-  touch. That goes for the faded patches of a fast forward too. The steps that are shown make the
-  quilt that the solver had at that point.
-- **The ending.** The last shot has the search's outcome. That's "finished" exactly when the grid is
-  full, and "No layout exists." only if no arrangement of the patches, in any turns, would do. With
-  `--no-turns` it's "No layout exists without turning.", and only if no arrangement of unturned
-  patches would do. Each of the four headlines goes with its own ending, and with no other shot.
-- **No turns.** With `--no-turns`, no shot has a turned patch, whether it's placed, taken back, faded
-  or listed as tried, and the numbers count each unused patch once. Below, an option, a dead end and
-  a finished quilt then mean those with no patch turned.
-- **The limit.** The solver never passes it, and ends as "undecided" only when it has taken that
-  many steps and isn't done. It says that no layout exists, with or without turning, exactly when it
-  has tried and taken back every option for square 1.
-- **The count.** Each step is shown or is in exactly one summary. Each shot adds its own steps to
-  the right total, and at the end the two add up to the steps taken.
-- **Placements.** Each is the next option that fits, in the order listed. The numbers of options
-  that fit, and that clash above, on the left or on both sides, are right for it and for a retreat.
+  touch. That goes for a summary's faded patches too. The steps that are shown make the quilt that
+  the solver had at that point.
+- **The ending.** The last shot says "Finished" exactly when the grid is full. It says "No layout
+  exists." only if no arrangement of the patches, in any turns, would do, and "No layout exists
+  without turning." only if no arrangement without turns would. It says "Undecided" only at the
+  limit. No other kind of shot has one of those headlines.
+- **The limit.** The solver never passes it, and is undecided only when it has taken that many steps
+  and isn't done. It says that no layout exists, with or without turning, exactly when it has tried
+  and taken back every option for square 1.
+- **The count.** Each step is shown or is in exactly one summary. The totals of steps shown and
+  summarized are right at each shot, and at the end they add up to the steps taken.
+- **Placements.** Each is the next option that fits, in the order listed. At each placement and
+  retreat, the numbers of options that fit, and that clash above, on the left or on both sides, are
+  right.
 - **Retreats.** A patch is only taken back when every option that fits the next square has been
-  tried, and no finished quilt begins with what's there. The rule for blame picks just the
-  neighbors that some option clashes with. An option that's listed as tried was, and leads nowhere.
-- **Summaries.** Each is one or more whole dead ends, which leave the quilt as it was. Its numbers
-  of steps and of each kind of retreat, its first placements and its depth are right. Its faded
-  patches were really tried. The place where it says that nothing fit is real, with the right
-  fabrics to blame and the right count, and no other was commoner.
+  tried, and no finished quilt begins with what's there. An option that's listed as tried really
+  was, and leads to no finished quilt. The rule for which neighbors to blame picks just those that
+  some option clashes with. That the caption and the marks follow it is only tested.
+- **Summaries.** Each is one or more whole dead ends, which leave the quilt as it was. It's right
+  about how many steps and retreats they took, which options began them and how far they got. Its
+  faded patches were really tried. The search really was stuck on the square that it names, because
+  of those fabrics and that many times, and was stuck in no other way more often.
+- **No turns.** With `--no-turns`, no shot has a turned patch, whether it's placed, taken back, faded
+  or listed as tried, and the numbers count each unused patch once. The rules above then speak only
+  of unturned patches, so a dead end may be one that turning would get out of.
 - **The time.** The animation's shots follow one another with no gap or overlap, and end at the
   running time.
 - **Questions.** Each asked step is shown, just after a question, and there are no other questions.
   A question adds nothing to the count, and has the square and the tried options from before its
-  step.
-- **The folder.** A file is only removed after it has passed the test for being a slide, and slides
-  are only saved by a call that won't replace a file.
+  step. That it doesn't give away its answer is only tested.
+- **The folder.** Saving a slide never replaces a file, and a file is only removed after the program
+  has taken it for an unchanged slide. Telling those from your own files is only tested.
 
 The proofs are about runs that finish. That the program doesn't hang or panic is only tested, and
 indexes and arithmetic that the compiler can't prove safe are checked as it runs.
