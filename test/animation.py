@@ -32,6 +32,10 @@ CASES = {
     "summary: several branches",
     "summary: one snag",
     "summary: several snags",
+    "summary: a tie",
+    "summary: other fabrics on the same square",
+    "summary: stuck more often on another square",
+    "summary: a share with a comma",
     "summary: an innocent neighbor",
     "quilt: an innocent neighbor",
     "quilt: several glimpses",
@@ -315,21 +319,37 @@ def named_snag(shot):
     return int(square) - 1, culprits
 
 
+def counted(count, noun):
+    return f"{count:,} {noun}" + ("" if count == 1 else "s")
+
+
 def check_summary_caption(film, shot):
-    square = len(shot.before)
+    """Every word is accounted for, so a summary can say nothing that isn't checked against its steps."""
+    square, steps = len(shot.before), counted(len(shot.layouts) - 1, "step")
     assert shot.after == shot.before and all(len(layout) >= square for layout in shot.layouts), shot
     if len(shot.branches) == 1:
-        assert shot.headline.endswith(f": {name(shot.branches[0])} on square {square + 1} is a dead end.")
+        branches = f"{name(shot.branches[0])} on square {square + 1} is a dead end"
     else:
-        assert numbers(shot.headline)[1:] == [len(shot.branches), square + 1], shot
+        branches = f"{len(shot.branches)} options for square {square + 1} are dead ends"
+    assert shot.headline == f"Fast forward {steps}: {branches}.", shot
 
     snags, snag = film.snags(shot), named_snag(shot)
-    nothing_fit = sum(snags.values())
-    others = [len(shot.retreats) - nothing_fit] if len(shot.retreats) > nothing_fit else []
-    assert numbers(shot.detail) == [nothing_fit, snag[0] + 1] + others, shot
     assert snags[snag] == max(snags.values()), (shot, snags)
-    assert ("most often" in shot.detail) == (len(snags) > 1), shot
+    nothing_fit = sum(snags.values())
+    share = f"{snags[snag]:,} of them " if len(snags) > 1 else ""
+    detail = f"Nothing fit {counted(nothing_fit, 'time')}, {share}at square {snag[0] + 1} because of {snag[1]}."
+    if others := len(shot.retreats) - nothing_fit:
+        detail += f" {counted(others, 'more retreat')} had nothing left to try."
+    assert shot.detail == detail, (shot.detail, snags)
 
+    by_square = collections.Counter(at for at, _ in snags.elements())
+    cases = {
+        "a tie": list(snags.values()).count(snags[snag]) > 1,
+        "other fabrics on the same square": by_square[snag[0]] > snags[snag],
+        "stuck more often on another square": by_square[snag[0]] < max(by_square.values()),
+        "a share with a comma": "," in share,
+    }
+    seen.update(f"summary: {case}" for case, is_met in cases.items() if is_met)
     seen.add("summary: one branch" if len(shot.branches) == 1 else "summary: several branches")
     seen.add("summary: one snag" if len(snags) == 1 else "summary: several snags")
     if snag[0] > film.columns and snag[0] % film.columns and " and " not in snag[1]:
@@ -719,6 +739,9 @@ def films():
         endings.add(film.ending)
         yield film
     assert endings == {"Finished", "No layout exists without turning", "Undecided"}, endings
+
+    # This is stuck in the same way more than a thousand times.
+    yield Film(example("impossible.txt"), 3, 2, 100_000, 2)
 
     # These are the examples in README.md.
     for film, ending in [
