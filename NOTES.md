@@ -29,6 +29,7 @@
 14. With `--no-turns`, no patch is ever shown turned: on the quilt, faded in a summary, in the tree or
     in the tray.
 15. `--no-turns` has no effect on an animation, a slide or a report that's made without it.
+16. Every number and reason in a summary is true of the steps that it stands for.
 
 ## Other rules
 - A step is placing a patch or taking one back. An option that clashes is crossed out without a
@@ -55,6 +56,9 @@
   that: the first that names both has them. A name's color is the first one that it mentions.
 - A summary is one or more whole dead ends in a row on the same square. Placements that are never
   taken back are always shown.
+- A summary names the square and the fabrics that it was stuck on most, or the first such if there's a
+  tie. If it was stuck in other ways too, it says how many times were on that square with just those
+  fabrics to blame, as in "Nothing fit 3 times, 1 of them at square 6".
 - Time goes first to the way down to the first retreat. Two thirds of what's left goes to the shortest
   dead ends, and the rest to splitting up the longest.
 - In an undecided search, the tree's trunk is what wasn't taken back before the limit.

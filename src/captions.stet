@@ -122,8 +122,8 @@ fn summary(puzzle: Puzzle, square: Size, found: Digest) -> Caption {
   }
 
   snag = found.commonest
-  which = if snag.times == found.nothing_fit { "" } else { "most often " }
-  var detail = "Nothing fit {found.nothing_fit.with_noun("time", "times")}, {which}at square {snag.square + 1} because of {surroundings(puzzle, snag.culprits)}."
+  share = if snag.times == found.nothing_fit { "" } else { "{snag.times.with_commas()} of them " }
+  var detail = "Nothing fit {found.nothing_fit.with_noun("time", "times")}, {share}at square {snag.square + 1} because of {surroundings(puzzle, snag.culprits)}."
   if found.all_failed > 0 {
     detail += " {found.all_failed.with_noun("more retreat", "more retreats")} had nothing left to try."
   }
