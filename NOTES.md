@@ -1,10 +1,7 @@
 # Notes
 
 ## Open questions about the spec
-- **What should `--no-turns` say when it runs out of options?** The ticket doesn't say, and a plain
-  "No layout exists." would break rule 4, since turning a patch may still finish the quilt. Here it
-  says "No layout exists without turning.", and that turning may or may not give one. It doesn't
-  search again with turns to find out.
+None.
 
 ## Rules that must always hold
 1. No patch is on the quilt twice.
@@ -18,12 +15,12 @@
    cut short without a refusal, beyond a comment as README.md describes it.
 8. Putting quotes around names, or headings above the list, never changes the animation.
 9. Wherever a patch is at rest, its letter is upright.
-10. A question never gives away its answer. Apart from the tree's layout, nothing on it tells whether
-    a patch will be placed or taken back, or which will be placed.
+10. A question never gives away its answer. Apart from the tree's layout and the number of slides,
+    nothing on it tells whether a patch will be placed or taken back, or which will be placed.
 11. Slides are as truthful as the animation, whatever is asked: every step is shown or summarized
     exactly once, and each reason and ending is real.
-12. Apart from the tree's layout, a slide holds nothing of later steps or the ending, even hidden or
-    when pointed at.
+12. Apart from the tree's layout and the number of slides, a slide holds nothing of later steps or the
+    ending, even hidden or when pointed at.
 13. The folder of slides never mixes two lessons after a successful run, and no file of the teacher's
     own is ever lost. A slide that she has edited is her own file. A refusal changes nothing.
 14. With `--no-turns`, no patch is ever shown turned: on the quilt, faded in a summary, in the tree or
@@ -48,6 +45,8 @@
   both tried, as a plain backtracker would. Patches are never flipped over.
 - With `--no-turns`, the opening tells students that no patch is turned. "Nothing fits" and "dead end"
   then speak of the patches as they're listed. Each patch keeps its usual place in the tray.
+- A search without turns that runs out of options says "No layout exists without turning.", and
+  doesn't search again with turns.
 - A search that settles the question on its last allowed step isn't undecided.
 - Fewer patches than squares is a mistake in the input, and no animation is made.
 - Fabric names that differ only in case, spacing or invisible characters are the same fabric, so
@@ -73,6 +72,7 @@
   that would show whether another is coming.
 - Slides keep one layout for the tree, which may hint at what's to come, even on a question. A patch in
   the folded row is never taken back, and a tree that has reached the right edge gets no more branches.
+- The number of slides may hint at what's to come, even on a question.
 - An edited slide is refused if its name is needed, and otherwise stays beside the new lesson. An
   unchanged one is replaced or removed under any name from 001.svg to 999.svg, even if she copied it
   there.

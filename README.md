@@ -69,6 +69,7 @@ Open tmp/lesson/001.svg in a browser and click Next, or put the files in your ow
   lesson needs, the command names it and changes nothing.
 
 The tree has one layout for the whole lesson, so its width and any folded row hint at what's to come.
+So can the number of slides, even on a question.
 
 ## The patches
 Write a patch on each line, as its top, right, bottom and left fabrics. They're lettered from A.
