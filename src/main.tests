@@ -104,6 +104,33 @@ test "quotes around a name aren't part of it" with scenarios {
   })
 }
 
+test "curly quotes don't change the puzzle" with scenarios {
+  advice = "use straight quotes (\") around a name, since a word can't begin with a curly one"
+  with_tool(() => {
+    expect_refusal("“red” “red” “red” “red”\nred red red red\n", "2x1", "line 1: {advice}")
+    expect_refusal(
+      "# my “best” patches\nred navy gold sage # the “old” one\nred “a, b, c, d” gold sage\n",
+      "2x1",
+      "line 3: {advice}",
+    )
+  })
+}
+
+test "within a name, a curly quote or apostrophe is the same as a straight one" with scenarios {
+  birds = """
+    bird's eye, bird's eye, bird's eye, bird's eye
+    bird’s eye, bird’s eye, bird’s eye, bird’s eye
+    """
+  stripes: List<Text> = [
+    `2" stripes, 2” stripes, "2"" stripes", "2” stripes"`,
+    "2” stripes, 2” stripes, 2” stripes, 2” stripes # “wide”",
+  ]
+  with_tool(() => {
+    report = report_for(each(birds, stripes.join("\n")), "2x1")
+    expect report.starts_with("No layout exists.") and report.contains("which took 4 steps")
+  })
+}
+
 test "a # doesn't silently cut a name short" with scenarios {
   rows: List<Text> = [
     "#my prints",
