@@ -205,6 +205,80 @@ test "a quote that isn't closed, or has more after it, is refused" (seed: u64) {
     == "line 2: a name goes on after its closing quote"
 }
 
+const curly_quotes: List<Text> = ["“", "”", "„"]
+const curly_apostrophes: List<Text> = ["‘", "’"]
+
+// Editors differ in which way they curl a mark, so this tries any.
+fn curled(edit rng: random.Rng, text: Str) -> Text {
+  var typed = ""
+  for char in text.chars {
+    typed += match char {
+      '"' => pick(edit rng, curly_quotes)
+      '\'' => pick(edit rng, curly_apostrophes)
+      else => "{char}"
+    }
+  }
+
+  typed
+}
+
+test "curling a list's quotes and apostrophes gives the same puzzle or a refusal" (seed: u64) {
+  names: List<Text> = [
+    "red",
+    "'red'",
+    "bird's",
+    "bird’s",
+    "birds",
+    `2"`,
+    "2”",
+    "2'",
+    `a "b"`,
+    "a, b",
+  ]
+  var rng = random.new(seed)
+  for _ in 0..20 {
+    var list = ""
+    for _ in 0..=rng.below(2) {
+      list += written(edit rng, List.filled_by(4, _ => pick(edit rng, names)))
+    }
+
+    meant = parse_puzzle(list, one_square)
+    found = parse_puzzle(curled(edit rng, list), one_square) catch _ { continue }
+    expect found.patches == meant.patches
+  }
+}
+
+test "a curly quote is refused just where it begins a word outside straight quotes" (seed: u64) {
+  var rng = random.new(seed)
+  for _ in 0..20 {
+    separator = pick(edit rng, [",", ", ", " ", "\t", "\u{a0}"])
+    var names = List<Text>(), cells = List<Text>(), has_bare_opening = false
+    for side in 0..4 {
+      is_quoted = rng.chance(0.5)
+      word_count = if is_quoted or separator.has(',') { 1 + rng.below(2) } else { 1 }
+      var words = List<Text>()
+      for _ in 0..word_count {
+        opening = if rng.chance(0.2) { `"` } else { pick(edit rng, ["", "'"]) }
+        has_bare_opening = has_bare_opening or (opening == `"` and not is_quoted)
+        word = "{sprinkle(edit rng, unseen)}{opening}{side}{pick(edit rng, ["", `"`, `"x`, "'s"])}"
+        words.push(curled(edit rng, word))
+      }
+
+      name = words.join(" ")
+      cells.push(if is_quoted { in_quotes(edit rng, name) } else { name })
+      names.push(name)
+    }
+
+    list = "# “a”\n{cells.join(separator)}{pick(edit rng, ["", " # “b”, „c“"])}"
+    if has_bare_opening {
+      expect refusal_of(list)
+        == "line 2: use straight quotes (\") around a name, since a word can't begin with a curly one"
+    } else {
+      expect read_back(list) == [names]
+    }
+  }
+}
+
 test "commas divide a line unless they're all in quotes or a comment" {
   expect read_back(`red "a, b" "c," "d, e" # f, g`) == [["red", "a, b", "c,", "d, e"]]
   expect read_back(`the "old" red, 2" dots, c, d`) == [[`the "old" red`, `2" dots`, "c", "d"]]
