@@ -27,6 +27,7 @@ None.
     in the tray.
 15. `--no-turns` has no effect on an animation, a slide or a report that's made without it.
 16. Every number and reason in a summary is true of the steps that it stands for.
+17. Curling all of a list's quotes and apostrophes never gives a different puzzle without a refusal.
 
 ## Other rules
 - A step is placing a patch or taking one back. An option that clashes is crossed out without a
@@ -35,6 +36,8 @@ None.
 - Corners don't touch: only two sides that share a seam do.
 - Empty cells in the list are skipped, and so is `""`. Spacing is tidied inside quotes as it is
   outside them, and invisible characters beside the quotes are ignored.
+- A curly quote begins a word even if invisible characters come before it. On a line with commas, a
+  pair of straight quotes in the middle of a name doesn't excuse one: the whole name needs quotes.
 - On a line that reads both by its spaces and by its commas, the quotes win: until the first dividing
   comma, a word that begins with a quote is a quoted name if the quote is closed.
 - A very large animation isn't refused. A limit of 50 million steps can take 4 GB of memory, and
@@ -50,7 +53,7 @@ None.
 - A search that settles the question on its last allowed step isn't undecided.
 - Fewer patches than squares is a mistake in the input, and no animation is made.
 - Fabric names that differ only in case, spacing or invisible characters are the same fabric, so
-  "Sea foam" is "seafoam". Accents and punctuation count.
+  "Sea foam" is "seafoam". Accents and punctuation count, apart from the curls that README.md lists.
 - Different fabrics never get both the same color and the same print, even if their names ask for
   that: the first that names both has them. A name's color is the first one that it mentions.
 - A summary is one or more whole dead ends in a row on the same square. Placements that are never

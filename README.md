@@ -89,6 +89,11 @@ its spaces. That has a limit. On a line with commas, a first name such as `dots 
 before its quote, needs quotes itself if another quote follows it: `"dots 2 """`. Without them the
 line is usually refused, but `dots 2 ", red, red, 2" dots` is read by its spaces, with no warning.
 
+Only straight quotes go around a name, and some editors curl them unasked. So outside straight quotes
+and comments, a line is refused if `“`, `”` or `„` begins a word: at the line's start, or after white
+space or a comma. Elsewhere in a name they stay, as in `2” stripes`. When names are compared, those
+three count as `"`, and `‘` and `’` count as `'`, so `bird’s eye` is `bird's eye`.
+
 The first line that has any names may be the headings `top,right,bottom,left`, in any letter case.
 They're refused in another order, and on a later line they're fabrics.
 

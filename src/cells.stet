@@ -7,6 +7,7 @@ import ./spelling
 pub table Flaw     | message: Str {
   unclosed_quote   | "a name's opening quote isn't closed on this line"
   more_after_quote | "a name goes on after its closing quote"
+  curly_quote      | "use straight quotes (\") around a name, since a word can't begin with a curly one"
   stray_hash       | "put a name that has a # in quotes, or put a space after the # to start a comment"
 }
 
@@ -47,12 +48,22 @@ fn read_cell(edit scanner: Scanner, divider: Divider) -> Text {
   quoted = read_quoted(edit scanner)
   bare = read_bare(edit scanner, divider)
   if quoted is some(name) {
+    (_, later_words) = unicode.split_prefix_where(bare, char => not char.is_space())
+    if has_curly_opening(later_words) { fail Flaw.curly_quote }
     if not spelling.is_blank(bare) { fail Flaw.more_after_quote }
     return name
   }
 
+  if has_curly_opening(bare) { fail Flaw.curly_quote }
   if spelling.trim_start(bare).starts_with(`"`) { fail Flaw.unclosed_quote }
   bare
+}
+
+// A curly quote that begins a word may have been typed as a straight one, to open a name.
+fn has_curly_opening(text: Str) -> Bool {
+  unicode.words(text).any(word => {
+    spelling.trim_start(word).chars.first() is some(char) and spelling.is_curly_quote(char)
+  })
 }
 
 // Reads up to the next divider or #.

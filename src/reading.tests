@@ -279,6 +279,14 @@ test "a curly quote is refused just where it begins a word outside straight quot
   }
 }
 
+test "straight quotes excuse a curly one only if they're around its whole name" {
+  expect parse_puzzle(
+    each(`"a" “b, c” d e`, `2" a, “b”, 2" c, d`, `a "b “c” d", e, f, g`),
+    one_square,
+  ) fails :bad_line(1, :curly_quote)
+  expect parse_puzzle(`"a"” b c d`, one_square) fails :bad_line(1, :more_after_quote)
+}
+
 test "commas divide a line unless they're all in quotes or a comment" {
   expect read_back(`red "a, b" "c," "d, e" # f, g`) == [["red", "a, b", "c,", "d, e"]]
   expect read_back(`the "old" red, 2" dots, c, d`) == [[`the "old" red`, `2" dots`, "c", "d"]]

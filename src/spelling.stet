@@ -1,9 +1,24 @@
 // Fabric names as a person reads them, which isn't always how they were typed.
 import unicode
 
-// Names have the same key if they differ only in case, in spacing or in what can't be seen. A name
-// with nothing to see has an empty key.
-pub fn key(name: Str) -> Text { unicode.name_key(unicode.words(visible(name)).join("")) }
+// Names have the same key if they differ only in case, in spacing, in how their quotes and
+// apostrophes curl or in what can't be seen. A name with nothing to see has an empty key.
+pub fn key(name: Str) -> Text {
+  straightened(unicode.name_key(unicode.words(visible(name)).join("")))
+}
+
+pub fn is_curly_quote(char: Char) -> Bool { char is '“' | '”' | '„' }
+
+fn straightened(text: Str) -> Text {
+  var straight = ""
+  for char in text.chars {
+    straight.push_char(
+      if is_curly_quote(char) { '"' } else if char is '‘' | '’' { '\'' } else { char }
+    )
+  }
+
+  straight
+}
 
 // The runs of letters in a name, in lower case.
 pub fn words(name: Str) -> List<Text> {
