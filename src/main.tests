@@ -131,6 +131,25 @@ test "within a name, a curly quote or apostrophe is the same as a straight one" 
   })
 }
 
+test "a Turkish name in capitals is the same fabric" with scenarios {
+  list = each(
+    "Kırmızı,KIRMIZI,Kırmızı,KIRMIZI\nKIRMIZI,KIRMIZI,kirmizi,KİRMİZİ\n",
+    "İpek İpek İpek İpek\nipek ipek ipek ipek\n",
+  )
+
+  with_tool(() => {
+    report = report_for(list, "2x1")
+    expect report.starts_with("No layout exists.") and report.contains("which took 4 steps")
+  })
+}
+
+test "other accents and punctuation still make another fabric" with scenarios {
+  list = ["rosé ", "ROSE ", `"the “best” rose" `].map(name => name.repeat(4)).join("\n")
+  with_tool(() => {
+    expect report_for(list, "3x1").starts_with("Finished in 3 steps.")
+  })
+}
+
 test "a # doesn't silently cut a name short" with scenarios {
   rows: List<Text> = [
     "#my prints",
