@@ -53,7 +53,8 @@ None.
 - A search that settles the question on its last allowed step isn't undecided.
 - Fewer patches than squares is a mistake in the input, and no animation is made.
 - Fabric names that differ only in case, spacing or invisible characters are the same fabric, so
-  "Sea foam" is "seafoam". Accents and punctuation count, apart from the curls that README.md lists.
+  "Sea foam" is "seafoam". Accents and punctuation count, apart from the curls of quotes and the dot
+  of an i, as README.md says. A fabric is shown as it was first spelled.
 - Different fabrics never get both the same color and the same print, even if their names ask for
   that: the first that names both has them. A name's color is the first one that it mentions.
 - A summary is one or more whole dead ends in a row on the same square. Placements that are never

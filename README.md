@@ -101,6 +101,10 @@ A line that begins with `#` is a comment. Elsewhere outside quotes, a `#` starts
 line's end follows it, and is refused otherwise. So write `"print #2"` for a name, and `# old` for a
 comment.
 
+Letter case doesn't make another fabric. A list doesn't give its language, so `I`, `i`, `İ` and `ı` are
+all one letter, and `KIRMIZI` is `Kırmızı`. That has a limit: Turkish words that differ only in that
+dot, such as `kır` and `kir`, are one fabric too. Other accents and punctuation count.
+
 A name may mention a color, and one of dots, stripes, checks, zigzag, crosses or plain.
 
 There can be more patches than squares. The search seldom has to retreat unless one fabric is on

@@ -1,10 +1,12 @@
 // Fabric names as a person reads them, which isn't always how they were typed.
 import unicode
 
+const dot_above = '\u{307}'
+
 // Names have the same key if they differ only in case, in spacing, in how their quotes and
 // apostrophes curl or in what can't be seen. A name with nothing to see has an empty key.
 pub fn key(name: Str) -> Text {
-  straightened(unicode.name_key(unicode.words(visible(name)).join("")))
+  with_plain_i(straightened(unicode.name_key(unicode.words(visible(name)).join(""))))
 }
 
 pub fn is_curly_quote(char: Char) -> Bool { char is '“' | '”' | '„' }
@@ -18,6 +20,19 @@ fn straightened(text: Str) -> Text {
   }
 
   straight
+}
+
+// English pairs I with i, but Turkish pairs I with ı, and İ with i. A list doesn't give its
+// language, so all four are one letter. In lower case, İ is an i with a dot among its accents.
+fn with_plain_i(lower_case: Str) -> Text {
+  var plain = "", is_on_i = false
+  for char in unicode.nfd(lower_case).chars {
+    if unicode.category(char) is not :nonspacing_mark { is_on_i = char is 'i' | 'ı' }
+    if is_on_i and char == dot_above { continue }
+    plain.push_char(if char == 'ı' { 'i' } else { char })
+  }
+
+  plain
 }
 
 // The runs of letters in a name, in lower case.
