@@ -117,6 +117,9 @@ about half of the sides, and it retreats further if an awkward patch comes late 
 - **The tree** has a row for each square, and a thick line for what's on the quilt now. A triangle
   stands for condensed dead ends. Point at a node to read why it failed.
 - **The tray** has the options for the square in hand, with those that clash crossed out.
+- **The legend** names each fabric beside its swatch, and shrinks to stay on one row. With Arial's
+  widths, each name is whole, clear of the next swatch and on the page, and a caption that blames it
+  fits its box. In another typeface, or a script other than Latin, a long name may run over.
 - **The count** at the top adds the steps shown to the steps summarized.
 
 The tree's trunk is the opening run of squares that each get one patch, which is never taken back.
@@ -188,5 +191,6 @@ with `--no-turns`. It compares the captions, the quilt, the tray, the tree and t
 search of its own, including when each mark comes and goes. It checks that no letter is turned, and
 that those in the 5x5 example's tree are at least 9 pixels, on a page that's 1280 wide.
 test/slides.py reads every slide of 54 lessons in the same way, 26 of them with `--no-turns`, and
-works out for itself which there should be. Neither uses a browser, so nothing tests how one plays
-the file or follows a link, or how a presentation program draws a slide.
+works out for itself which there should be. test/widths.py measures names in the legend and in captions
+by a table of Arial's widths. None uses a browser, so nothing tests how one plays the file or follows
+a link, or how a presentation program draws a slide.

@@ -72,12 +72,36 @@ pub data Font {
   max_width: F64 = F64.infinity(),
 }
 
-// An estimate, since the viewer chooses the typeface.
-pub fn text_width(words: Str, size: F64) -> F64 { 0.56 * size * F64(unicode.display_width(words)) }
+// Widths are in multiples of the font's size.
+const average_width = 0.56
+
+// No less than the character's width in regular Arial, unless it's in another script and isn't a
+// capital.
+fn arial_width(char: Char) -> F64 {
+  match char {
+    ' ' | '!' | '\'' | '(' | ')' | ',' | '-' | '.' | '/' | ':' | ';' | '‘' | '’' => 0.34
+    'I' | 'f' | 'i' | 'ı' | 'j' | 'l' | 'r' | 't' => 0.34
+    'M' | 'm' => 0.84
+    'W' | '%' | '@' => 1.02
+    '0'..='9' | 'a'..='v' | 'x'..='z' => 0.56
+    '!'..='~' => 0.78
+    '\u{300}'..='\u{36f}' => 0.12  // An accent can widen its letter, as in ď.
+    _ if unicode.is_upper(char) or unicode.script(char) is :latin | :common => 1.1
+    else => average_width * F64(unicode.char_width(char))
+  }
+}
+
+// The room to leave for some words. It's enough in Arial, unless they're bold, which a fabric's
+// name never is. The viewer may choose another typeface, so narrow letters get the average.
+pub fn text_width(words: Str, font: Font) -> F64 {
+  typical = average_width * F64(unicode.display_width(words))
+  if font.is_bold { return font.size * typical }
+  font.size * max(typical, unicode.nfd(words).char_list().sum(char => arial_width(char)))
+}
 
 // `at` is halfway up the letters.
 pub fn text(words: Str, at: Point, font: Font) -> Html {
-  width = text_width(words, font.size)
+  width = text_width(words, font)
   size = if width > font.max_width { font.size * font.max_width / width } else { font.size }
   weight = if font.is_bold { 700 } else { 400 }
   """
