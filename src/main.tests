@@ -326,6 +326,22 @@ test "the report ends with the answers, in the order of the steps" with scenario
   })
 }
 
+test "a slide's source doesn't tell which patches will be taken back" with scenarios {
+  with_tool(() => {
+    expect make_lesson("--ask 8").exit_code == 0
+    slide = read_file("lesson/009.svg") else panic("the lesson is longer than that")
+
+    // A, B and C stay to the end, and the others go.
+    endings = ["A", "B", "C", "D", "G", "H", "E"].map(patch => {
+      (_, rest) = slide.cut_text(">{patch} is on square ")
+      label = rest else panic("the patch is on the quilt")
+      label[1..].starts_with("</text></g>")
+    })
+
+    expect endings == List.filled(7, endings[0])
+  })
+}
+
 test "a question opens its summary, and the next lesson removes the extra slides" with scenarios {
   with_tool(() => {
     deep = make_lesson("--ask 700")
