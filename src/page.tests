@@ -1,3 +1,4 @@
+import random
 import ./samples
 import ./search
 
@@ -21,6 +22,77 @@ test "a slide tells of no retreat or ending that's still to come" {
   slides = slides_of(samples.two_retreats(), 3)
   expect slides.map(slide => slide.contains("so take back A")) == [false, false, true, true, true]
   expect slides.map(slide => slide.contains("Undecided")) == [false, false, false, false, true]
+}
+
+// The same lesson, if the search had been stopped just after the shot at position `at`.
+fn stopped_after(board: Storyboard, at: Size) -> Storyboard {
+  last = board.shots[at]
+  span = Span { start: last.span.end, end: last.span.end + 1s }
+  ending = Shot { ..last, span, event: :ending(:limit_reached) }
+  Storyboard {
+    shots: board.shots[..at + 1] + [ending],
+    tally: last.tally,
+    running_time: span.end,
+    beat: 1s,
+  }
+}
+
+const geometry: List<Text> = [
+  " x=", " y=", " width=", " height=", " rx=", " stroke-width=", " font-size=", " d=",
+  " transform=",
+]
+
+// A slide's source, without the number of slides, or the places and sizes of things in the tree.
+data Source { before_tree: Text, tree: List<Text>, after_tree: Text }
+
+fn source_of(puzzle: Puzzle, board: Storyboard, at: Size) -> Source {
+  slide = draw_slide(puzzle, board, at)
+  (before_tree, some(rest)) = slide.cut_text(">Search tree<") else panic("a slide has a tree")
+  (tree, some(after_tree)) =
+    rest.cut_text(">Slide {at + 1} of {board.shots.size}<") else panic("a slide has its number")
+  pieces = tree.split('"').list()
+  var kept = List<Text>()
+  for index, piece in pieces {
+    if index == 0 or not geometry.any(name => pieces[index - 1].ends_with(name)) {
+      kept.push(piece)
+    }
+  }
+
+  Source { before_tree, tree: kept, after_tree }
+}
+
+// The label of the tree's folded row, if it has one.
+fn Source.fold(self) -> Text? { @tree.first_where(piece => piece.starts_with(">squares 1")) }
+
+fn expect_no_sign_of_later_steps(puzzle: Puzzle, board: Storyboard) {
+  for at in 0..board.shots.size - 1 {
+    real = source_of(puzzle, board, at)
+    stopped = source_of(puzzle, stopped_after(board, at), at)
+    expect real.before_tree == stopped.before_tree and real.after_tree == stopped.after_tree
+
+    // Folding is part of the tree's layout, and changes which shapes it has.
+    if real.fold() == stopped.fold() { expect real.tree == stopped.tree }
+  }
+}
+
+test "a slide is written the same way, whatever comes after it" (seed: u64) {
+  var rng = random.new(seed)
+  puzzle = Puzzle { ..samples.scraps(seed), allows_turns: rng.chance(0.5) }
+  found = search.solve(puzzle, rng.below(200))
+  asked = Set.of(List<Size>.filled_by(2, _ => rng.below(found.steps.size + 1)))
+  expect_no_sign_of_later_steps(puzzle, storyboard.make_lesson(puzzle, found, 20s, 1s, asked, 999))
+}
+
+test "so is a slide whose tree is folded" {
+  puzzle = samples.puzzle(
+    13,
+    1,
+    "navy gold navy gold\nnavy navy navy navy\n" + "red red red red\n".repeat(11),
+  )
+  board = storyboard.make_lesson(puzzle, search.solve(puzzle, 20), 30s, 1s, Set.of([7]), 999)
+  at = board.shots.size - 2
+  expect source_of(puzzle, stopped_after(board, at), at).fold() is not none
+  expect_no_sign_of_later_steps(puzzle, board)
 }
 
 test "without turns, the tray has each patch once, and speaks of no turns" {
