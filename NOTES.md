@@ -19,8 +19,9 @@ None.
     nothing on it tells whether a patch will be placed or taken back, or which will be placed.
 11. Slides are as truthful as the animation, whatever is asked: every step is shown or summarized
     exactly once, and each reason and ending is real.
-12. Apart from the tree's layout and the number of slides, a slide holds nothing of later steps or the
-    ending, even hidden or when pointed at.
+12. Apart from the tree's layout and the number of slides, nothing in a slide's file tells of later
+    steps or the ending, even hidden or when pointed at. What it shows is written the same way,
+    whatever happens to it later.
 13. The folder of slides never mixes two lessons after a successful run, and no file of the teacher's
     own is ever lost. A slide that she has edited is her own file. A refusal changes nothing.
 14. With `--no-turns`, no patch is ever shown turned: on the quilt, faded in a summary, in the tree or

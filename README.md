@@ -179,9 +179,10 @@ indexes and arithmetic that the compiler can't prove safe are checked as it runs
 - **The choices:** which dead ends to condense, which attempts a fast forward shows, and how the time
   is shared among the shots, including `--pace`. That a question opens no more than it has to.
 - **After the shots:** the rest of the wording, the report on standard error, the tree's shape and
-  its folding, and all of the drawing and its timing. That includes the answer key, and that a slide
-  draws nothing of later steps, nor a question of its answer. It also includes that `--no-turns`
-  draws each patch once in the tray, and draws none turned.
+  its folding, and all of the drawing and its timing. That includes the answer key, the words and
+  numbers of a summary's caption, and that a slide's file tells nothing of later steps, nor a question's
+  of its answer. It also includes that `--no-turns` draws each patch once in the tray, and draws none
+  turned.
 - **Saving:** that `--out` doesn't replace the list of patches. Telling a slide from any other file,
   which goes by a checksum at its end, and that no old slide is left. The refusals.
 

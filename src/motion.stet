@@ -45,9 +45,10 @@ pub fn View.after(self, start: Duration, content: Html) -> Html {
   "<g>{hide}{content}</g>\n"
 }
 
-// Shows `content` from `start` on, until `end` if there is one.
+// Shows `content` from `start` on, until `end` if there is one. A still from before the end is
+// written as if there were none, so that its source doesn't tell what will go.
 pub fn View.between(self, start: Duration, end: Duration?, content: Html) -> Html {
-  if end is some(time) {
+  if end is some(time) and @reaches(time) {
     @during(Span { start, end: time }, content)
   } else {
     @after(start, content)
