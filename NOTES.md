@@ -1,7 +1,9 @@
 # Notes
 
 ## Open questions about the spec
-None.
+- **Does rule 17 cover the marks that editors use for other languages?** Some turn `"` into `«` and
+  `»`, or an opening `'` into `‚`. The ticket lists just `“ ” „ ‘ ’`, and says that other punctuation
+  still counts. So here `«red»` is another fabric than `red`, with no refusal.
 
 ## Rules that must always hold
 1. No patch is on the quilt twice.
