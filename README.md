@@ -92,10 +92,15 @@ line is usually refused, but `dots 2 ", red, red, 2" dots` is read by its spaces
 Only straight quotes go around a name, and some editors curl them unasked. So outside straight quotes
 and comments, a line is refused if `“`, `”` or `„` begins a word: at the line's start, or after white
 space or a comma. Elsewhere in a name they stay, as in `2” stripes`. When names are compared, those
-three count as `"`, and `‘` and `’` count as `'`, so `bird’s eye` is `bird's eye`.
+three count as `"`, and `‘` and `’` count as `'`, so `bird’s eye` is `bird's eye`. Only those five
+marks count as curled. Others, such as `«` and `»`, are ordinary characters, so `«red»` is another
+fabric than `red`.
 
 The first line that has any names may be the headings `top,right,bottom,left`, in any letter case.
-They're refused in another order, and on a later line they're fabrics.
+They're refused in another order, and on a later line they're fabrics. A title of four words, or a row
+of four other headings, is read as a patch.
+
+Only a newline ends a line or a comment. Tabs and semicolons don't divide cells as commas do.
 
 A line that begins with `#` is a comment. Elsewhere outside quotes, a `#` starts one if a space or the
 line's end follows it, and is refused otherwise. So write `"print #2"` for a name, and `# old` for a
@@ -126,7 +131,8 @@ The tree's trunk is the opening run of squares that each get one patch, which is
 On a grid of more than 12 squares, if the search retreats and the trunk has two or more squares,
 they share one row, which fills up as they do. examples/large.txt shows that with `--grid 5x5`. Any
 other tree keeps a row for each square, so on a large grid its letters can be too small to read. So
-can a folded tree's, if it has many rows left or many dead ends side by side.
+can a folded tree's, if it has many rows left or many dead ends side by side. A longer time can make
+the tree too small to read, even at 3x3. A large grid's animation can be slow to open in a browser.
 
 ## What's proved
 The program turns the search into a list of shots, and then draws them. A shot is one moment of the
