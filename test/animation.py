@@ -4,17 +4,15 @@ search of its own."""
 import collections
 import itertools
 import math
-import os
-import pathlib
 import random
 import re
-import subprocess
-from dataclasses import dataclass
 
 import model
 import picture
+from film import Film, blame, letter, name
 from model import BOTTOM, LEFT, RIGHT, TOP
 from picture import FOREVER, near, nearest, numbers, on_screen, only
+from program import example
 
 # How long each kind of shot lasts, compared with a placement.
 BEATS = {"opening": 2, "placement": 1, "retreat": 2, "summary": 3, "ending": 3}
@@ -51,148 +49,8 @@ CASES = {
 }
 
 
-@dataclass
-class Shot:
-    kind: str
-    begin: int
-    end: float
-    headline: str
-    detail: str
-    first: int  # the steps that were taken before it
-    layouts: list  # the model's layout as it begins, and after each of its steps
-
-    @property
-    def before(self):
-        return self.layouts[0]
-
-    @property
-    def after(self):
-        return self.layouts[-1]
-
-    @property
-    def branches(self):
-        """What it places on the square where it begins."""
-        steps = zip(self.layouts, self.layouts[1:])
-        return [new[-1] for old, new in steps if old == self.before and len(new) > len(old)]
-
-    @property
-    def retreats(self):
-        """The layouts that its steps retreat from."""
-        steps = zip(self.layouts, self.layouts[1:])
-        return [earlier for earlier, later in steps if len(later) < len(earlier)]
-
-    @property
-    def middle(self):
-        return self.begin if self.end == FOREVER else (self.begin + self.end) // 2
-
-    def covers(self, shape):
-        """Whether the shape is on screen only within this shot."""
-        return self.begin <= shape.begin and shape.end <= self.end
-
-
-class Film:
-    """One run of the program, beside the model's search of the same puzzle."""
-
-    def __init__(self, patches, columns, rows, limit, seconds, allows_turns=True):
-        self.patches, self.columns, self.rows, self.length = patches, columns, rows, 1000 * seconds
-        self.fabrics = list(dict.fromkeys(fabric for sides in patches for fabric in sides))
-        self.allows_turns = allows_turns
-        self.ending, self.history = model.search(patches, columns, rows, limit, allows_turns)
-
-        arguments = f"- --grid {columns}x{rows} --limit {limit} --time {seconds}s".split()
-        arguments += [] if allows_turns else ["--no-turns"]
-        listing = "".join(" ".join(sides) + "\n" for sides in patches).encode()
-        run = subprocess.run([os.environ["PROGRAM"], *arguments], input=listing, capture_output=True)
-        assert run.returncode == 0, run.stderr
-        self.report = run.stderr.decode()
-        self.shapes, self.by_id = picture.read(run.stdout)
-        self.quilt = self.panel("1")
-        self.tray = self.panel("clashes on this side")
-        self.tree = self.panel("Search tree")
-        self.shots = self.read_shots()
-
-        # These are the two shapes after each patch, which check_letters looks at.
-        starts = [at for at, shape in enumerate(self.shapes) if shape.kind == "patch"]
-        self.buttons = {shape for at in starts for shape in self.shapes[at + 1 : at + 3]}
-
-    def panel(self, words):
-        """The shapes in the panel that always shows these words."""
-        [label] = [text for text in self.shapes if text.value == words and text.span == (0, FOREVER)]
-        frame = [box for box in only(self.shapes, "box") if box.holds(label.at)][1]  # 0 is the page.
-        return [shape for shape in self.shapes if frame.holds(shape.at)]
-
-    def read_shots(self):
-        """Follows the captions, and checks the count that's shown with each."""
-        texts, shots, shown, summarized = only(self.shapes, "text"), [], 0, 0
-        for headline, detail, account in zip(texts, texts[1:], texts[2:]):
-            if " shown + " not in (account.value or ""):
-                continue
-            assert headline.span == detail.span == account.span
-            first = shown + summarized
-            if not shots:
-                kind = "opening"
-            elif account.end == FOREVER:
-                kind = "ending"
-            elif headline.value.startswith("Fast forward"):
-                kind = "summary"
-                summarized += numbers(headline.value)[0]
-            else:
-                is_longer = len(self.history[first + 1]) > len(self.history[first])
-                kind = "placement" if is_longer else "retreat"
-                shown += 1
-            assert numbers(account.value) == [shown, summarized, shown + summarized], account.value
-            layouts = self.history[first : shown + summarized + 1]
-            shots.append(Shot(kind, *account.span, headline.value, detail.value, first, layouts))
-
-        assert shots[-1].kind == "ending" and shown + summarized == len(self.history) - 1
-        return shots
-
-    def stays(self):
-        """Each shown placement, with the shot that takes it back, if any does."""
-        for at, shot in enumerate(self.shots):
-            if shot.kind == "placement":
-                later = (each for each in self.shots[at:] if each.after == shot.before)
-                yield shot, next(later, None)
-
-    def options(self, layout):
-        return model.options(self.patches, self.columns, layout, self.allows_turns)
-
-    def face(self, choice):
-        return model.turned(self.patches[choice[0]], choice[1])
-
-    def fit_count(self, layout):
-        return sum(not sides for sides in self.options(layout).values())
-
-    def culprits(self, layout):
-        return model.culprits(self.patches, self.columns, layout, self.allows_turns)
-
-    def tried(self, shot):
-        return model.tried(self.history[: shot.first + 1])
-
-    def snags(self, shot):
-        """Counts a summary's retreats where nothing fit, by their squares and their culprits."""
-        stuck = [layout for layout in shot.retreats if self.fit_count(layout) == 0]
-        return collections.Counter((len(layout), blame(self.culprits(layout))) for layout in stuck)
-
-    def fabric(self, element):
-        return self.fabrics[numbers(element.get("fill"))[0]]
-
-
 def side_toward(x, y):
     return max(DIRECTIONS, key=lambda side: DIRECTIONS[side][0] * x + DIRECTIONS[side][1] * y)
-
-
-def letter(choice):
-    return chr(ord("A") + choice[0])
-
-
-def name(choice):
-    return letter(choice) + (f" turned {90 * choice[1]}°" if choice[1] else "")
-
-
-def blame(culprits):
-    places = {TOP: "above", LEFT: "on the left"}
-    return " and ".join(f"{fabric} {places[side]}" for side, fabric in culprits.items())
 
 
 def check_patches(film):
@@ -205,14 +63,14 @@ def check_patches(film):
         assert drawn == dict(enumerate(sides))
 
 
-def check_letters(film):
+def check_letters(page):
     """No text anywhere is turned, and each patch has its own letter, which comes and goes and
     travels with it. An arrowhead points out from the button, to show how the patch is turned."""
-    for at, shape in enumerate(film.shapes):
+    for at, shape in enumerate(page.shapes):
         for text in only([shape, *shape.parts], "text"):
             assert text.degrees == 0 and all(move[0] != "rotate" for move in text.moves), text.value
         if shape.kind == "patch":
-            button, label = film.shapes[at + 1 : at + 3]
+            button, label = page.shapes[at + 1 : at + 3]
             assert label.value == letter(shape.value) and near(button.at, shape.at)
             assert math.dist(label.at, button.at) < button.scale * button.size("width") / 2
             assert label.span == button.span == shape.span
@@ -496,9 +354,10 @@ def check_quilt_marks(film):
 
 
 def check_key(shapes, meanings):
-    """Each badge in a panel's key is just to the left of what it means."""
+    """Each badge in a panel's key is just to the left of what it means, which is always shown."""
     for words, kind in meanings.items():
         [label] = [text for text in shapes if text.value == words]
+        assert label.span == (0, FOREVER), words
         assert nearest(only(shapes, "cross", "u-turn"), label.at).kind == kind
 
 
@@ -639,9 +498,8 @@ def check_tree(film):
     folded = folded_squares(film)
     rows = tree_rows(film, folded)
 
-    # A node's parts are drawn together, and the first of them appears with the node.
-    groups = itertools.groupby(film.tree, lambda shape: shape.node)
-    nodes = [list(parts) for node, parts in groups if node is not None]
+    # The first of a node's parts appears with the node.
+    nodes = list(film.nodes)
     makers = [shot for shot in film.shots if shot.kind in ("opening", "placement", "summary")]
     makers += film.shots[-1:] if film.ending == "Undecided" else []
     assert len(nodes) == len(makers)
@@ -690,11 +548,6 @@ def check_tree(film):
     for line, (parent, child, is_thick, span) in zip(lines, edges):
         assert near(line.value[0], parent) and near(line.value[1], child) and line.span == span, span
         assert (line.size("stroke-width") > lines[0].size("stroke-width")) == is_thick, span
-
-
-def example(file):
-    lines = (pathlib.Path(__file__).parent.parent / "examples" / file).read_text().splitlines()
-    return [sides for sides in (tuple(line.partition("#")[0].split()) for line in lines) if sides]
 
 
 def stuck_early(trunk, squares):

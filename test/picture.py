@@ -1,9 +1,11 @@
 """Reads an animation or a slide as a flat list of shapes, each with its place and its time on screen."""
 import cmath
+import itertools
 import math
 import re
 import xml.etree.ElementTree as ET
 from dataclasses import dataclass, replace
+from functools import cached_property
 
 SVG = "{http://www.w3.org/2000/svg}"
 FOREVER = math.inf
@@ -150,11 +152,43 @@ def flatten(element, outer, by_id):
             yield from flatten(child, shape, by_id)
 
 
-def read(source):
-    """Returns the shapes from back to front, and the elements that have ids."""
-    root = ET.fromstring(source)
-    by_id = {element.get("id"): element for element in root.iter() if element.get("id")}
-    return list(flatten(root, Shape(), by_id)), by_id
+class Page:
+    """An animation or a slide. Its shapes, and those of each panel, are from back to front."""
+
+    def __init__(self, source):
+        self.root = ET.fromstring(source)
+        self.by_id = {element.get("id"): element for element in self.root.iter() if element.get("id")}
+        self.shapes = list(flatten(self.root, Shape(), self.by_id))
+
+    @cached_property
+    def quilt(self):
+        return self.panel("1")
+
+    @cached_property
+    def tray(self):
+        return self.panel("already tried, and led to a dead end")
+
+    @cached_property
+    def tree(self):
+        return self.panel("Search tree")
+
+    @cached_property
+    def nodes(self):
+        """The parts of each of the tree's nodes, which are drawn together."""
+        groups = itertools.groupby(self.tree, lambda shape: shape.node)
+        return [list(parts) for node, parts in groups if node is not None]
+
+    @cached_property
+    def buttons(self):
+        """The two shapes after each patch, which are its button and its letter."""
+        starts = [at for at, shape in enumerate(self.shapes) if shape.kind == "patch"]
+        return {shape for at in starts for shape in self.shapes[at + 1 : at + 3]}
+
+    def panel(self, words):
+        """The shapes in the panel that always shows these words."""
+        [label] = [text for text in self.shapes if text.value == words and text.span == (0, FOREVER)]
+        frame = [box for box in only(self.shapes, "box") if box.holds(label.at)][1]  # 0 is the page.
+        return [shape for shape in self.shapes if frame.holds(shape.at)]
 
 
 def only(shapes, *kinds):

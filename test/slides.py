@@ -2,16 +2,13 @@
 """Reads the slides that the built program saves, and compares each with a search of its own. Which
 slides there should be is worked out from the animation and the questions."""
 import itertools
-import os
 import pathlib
 import random
-import subprocess
-import xml.etree.ElementTree as ET
 
 import animation
-import picture
-from animation import Film, Shot, example, letter
-from picture import FOREVER, SVG, near, nearest, numbers, only
+from film import Film, Shot, blame, letter
+from picture import FOREVER, SVG, Page, near, nearest, numbers, only
+from program import example
 
 # The rarer cases that the checks have met. The lessons have to reach all of them.
 seen = set()
@@ -67,21 +64,16 @@ def expected_slides(film, asked):
     yield "ending", len(history) - 1, len(history) - 1
 
 
-class Slide:
-    panel = Film.panel
+class Slide(Page):
+    """A saved slide, which should be a `kind` of shot for the steps in first..end."""
 
     def __init__(self, film, path, kind, first, end):
-        self.root = ET.parse(path).getroot()
-        self.shapes, self.by_id = picture.read(path.read_bytes())
-        self.quilt, self.tree = self.panel("1"), self.panel("Search tree")
-        self.tray = self.panel("already tried, and led to a dead end")
+        super().__init__(path.read_bytes())
         self.texts = [text.value or "" for text in only(self.shapes, "text")]
         [at] = [at for at, text in enumerate(self.texts) if " shown + " in text]
         headline, detail, self.account = self.texts[at - 2 : at + 1]
         self.caption = f"{headline} {detail}"
         self.shot = Shot(kind, 0, FOREVER, headline, detail, first, film.history[first : end + 1])
-        groups = itertools.groupby(self.tree, lambda shape: shape.node)
-        self.nodes = [list(parts) for node, parts in groups if node is not None]
 
 
 def check_markup(slide, number, count):
@@ -130,7 +122,7 @@ def check_quilt(film, slide):
     culprits, words = {}, []
     if shot.kind == "summary":
         culprits, snag = film.culprits(stuck), animation.named_snag(shot)
-        assert stuck in shot.retreats and (len(stuck), animation.blame(culprits)) == snag, shot
+        assert stuck in shot.retreats and (len(stuck), blame(culprits)) == snag, shot
         words = [f"stuck ×{film.snags(shot)[snag]:,}"]
     elif shot.kind == "retreat":
         culprits, fit = film.culprits(stuck), film.fit_count(stuck)
@@ -210,12 +202,9 @@ def check_lesson(patches, columns, rows, limit, seconds, steps, allows_turns=Tru
     """Every lesson goes in the same folder, so each has to replace the one before it."""
     film = Film(patches, columns, rows, limit, seconds, allows_turns)
     steps = [step for step in steps if step < len(film.history)]
-    arguments = f"- --grid {columns}x{rows} --limit {limit} --time {seconds}s --slides lesson".split()
-    arguments += ["--ask", ",".join(map(str, steps))] if steps else []
-    arguments += [] if allows_turns else ["--no-turns"]
-    listing = "".join(" ".join(sides) + "\n" for sides in patches).encode()
-    run = subprocess.run([os.environ["PROGRAM"], *arguments], input=listing, capture_output=True)
-    assert (run.returncode, run.stdout) == (0, b""), run.stderr
+    questions = ["--ask", ",".join(map(str, steps))] if steps else []
+    run = film.run("--slides", "lesson", *questions)
+    assert run.stdout == b""
 
     expected = list(expected_slides(film, {step - 1 for step in steps}))
     paths = sorted(pathlib.Path("lesson").iterdir())

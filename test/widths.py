@@ -1,12 +1,10 @@
 #!/usr/bin/env python3
 """Measures the fabrics' names in what the built program draws, with Arial's widths."""
-import os
 import pathlib
 import random
-import subprocess
 
-import picture
-from picture import only
+import program
+from picture import Page, only
 
 PAGE_WIDTH = 1280
 
@@ -63,14 +61,12 @@ def quoted(name):
 
 
 def run(patches, *options):
-    listing = "".join(",".join(map(quoted, sides)) + "\n" for sides in patches)
-    command = [os.environ["PROGRAM"], "-", *options]
-    return subprocess.run(command, input=listing.encode(), capture_output=True, check=True)
+    return program.run((",".join(map(quoted, sides)) for sides in patches), *options)
 
 
 def check_legend(source, names):
     """Each name is whole, and ends before the next swatch or the edge of the page."""
-    shapes, _ = picture.read(source)
+    shapes = Page(source).shapes
     swatches = [box for box in only(shapes, "box") if box.element.get("fill").startswith("url(#fabric")]
     labels = only(shapes, "text")[1 : 1 + len(swatches)]  # The first is the title.
     assert [label.value for label in labels] == names
@@ -92,7 +88,7 @@ def check_captions(above, left):
     """The last patch clashes with both names. Each caption that blames one ends inside its box."""
     patches = [["red"] * 4, ["navy", "navy", above, "navy"], ["gold", left, "gold", "gold"]]
     patches.append([above, "sage", "sage", left])
-    shapes, _ = picture.read(run(patches, "--grid", "2x2", "--no-turns").stdout)
+    shapes = Page(run(patches, "--grid", "2x2", "--no-turns").stdout).shapes
     blaming = [at for at, shape in enumerate(shapes) if " on the left" in str(shape.value)]
     assert any(f"{above} above and {left} on the left" in shapes[at].value for at in blaming)
     for at in blaming:
