@@ -7,8 +7,13 @@ import xml.etree.ElementTree as ET
 from dataclasses import dataclass, replace
 from functools import cached_property
 
+from model import BOTTOM, LEFT, RIGHT, TOP
+
 SVG = "{http://www.w3.org/2000/svg}"
 FOREVER = math.inf
+
+# The way to each side of a square, where y goes down the page.
+DIRECTIONS = {TOP: (0, -1), RIGHT: (1, 0), BOTTOM: (0, 1), LEFT: (-1, 0)}
 
 
 @dataclass(frozen=True, eq=False)
@@ -59,6 +64,10 @@ def floats(text):
 def near(a, b):
     """Whether two points are the same, apart from rounding."""
     return math.dist(a, b) < 0.05
+
+
+def side_toward(x, y):
+    return max(DIRECTIONS, key=lambda side: DIRECTIONS[side][0] * x + DIRECTIONS[side][1] * y)
 
 
 def points(path):

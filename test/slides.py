@@ -5,12 +5,16 @@ import itertools
 import pathlib
 import random
 
-import animation
+from checks.captions import check_step_caption, named_snag
+from checks.patches import check_letters, check_nothing_is_turned
+from checks.quilt import check_marked_square, quilt_squares
+from checks.tray import check_tray_marks
+from checks.tree import folded_squares, row_at, tree_rows
 from film import Film, Shot, blame, letter
 from picture import FOREVER, SVG, Page, near, nearest, numbers, only
 from program import example
 
-# The rarer cases that the checks have met. The lessons have to reach all of them.
+# The rarer cases that this file's checks have met. The lessons have to reach all of them.
 seen = set()
 CASES = {
     "a question before a placement",
@@ -103,11 +107,11 @@ def check_caption(film, slide):
         same = film.shots[0 if shot.kind == "opening" else -1]
         assert (shot.headline, shot.detail) == (same.headline, same.detail)
     else:
-        getattr(animation, f"check_{shot.kind}_caption")(film, shot)
+        check_step_caption(film, shot)
 
 
 def check_quilt(film, slide):
-    shot, squares = slide.shot, animation.quilt_squares(film)
+    shot, squares = slide.shot, quilt_squares(film)
     layout = shot.after if shot.kind == "placement" else shot.before
     drawn = slide.quilt[1 + 2 * len(squares) :]
     patches = only(drawn, "patch")
@@ -121,7 +125,7 @@ def check_quilt(film, slide):
     assert bool(faded) == (shot.kind == "summary"), shot
     culprits, words = {}, []
     if shot.kind == "summary":
-        culprits, snag = film.culprits(stuck), animation.named_snag(shot)
+        culprits, snag = film.culprits(stuck), named_snag(shot)
         assert stuck in shot.retreats and (len(stuck), blame(culprits)) == snag, shot
         words = [f"stuck ×{film.snags(shot)[snag]:,}"]
     elif shot.kind == "retreat":
@@ -132,7 +136,7 @@ def check_quilt(film, slide):
     elif shot.kind in ("opening", "ending"):
         assert not marks, shot
         return
-    animation.check_marked_square(film, marks, squares[len(stuck)], culprits, words)
+    check_marked_square(film, marks, squares[len(stuck)], culprits, words)
 
 
 def check_tray(film, slide):
@@ -145,7 +149,7 @@ def check_tray(film, slide):
     placed = [f"{letter(choice)} is on square {at + 1}" for at, choice in enumerate(shot.before)]
     assert [text.value for text in covers[1::2]] == placed, shot
     if shot.kind != "question":
-        animation.check_tray_marks(film, shot, slots, marks)
+        check_tray_marks(film, shot, slots, marks)
         return
 
     # Each option that was tried has a veil and a badge, and there's no other mark, even unused.
@@ -160,8 +164,8 @@ def check_tray(film, slide):
 
 def check_tree(film, slides):
     """A slide has the nodes that have been made, where they end up, and no news of their fates."""
-    folded, last = animation.folded_squares(film), slides[-1]
-    rows = animation.tree_rows(film, folded)
+    folded, last = folded_squares(film), slides[-1]
+    rows = tree_rows(film, folded)
     made, fates, path = [], {}, []
     for slide in slides:
         kind = slide.shot.kind
@@ -177,7 +181,7 @@ def check_tree(film, slides):
             fate = fates.get(maker)
             depth = 0 if maker.shot.kind == "opening" else len(maker.shot.before) + 1
             assert parts[0].at == final[0].at and parts[0].tip == (fate or maker).caption, slide.shot
-            assert rows[animation.row_at(rows, parts[0].y)] == rows[depth], slide.shot
+            assert rows[row_at(rows, parts[0].y)] == rows[depth], slide.shot
             badges = [("u-turn" if film.fit_count(fate.shot.before) else "cross")] if fate else []
             assert [badge.kind for badge in only(parts, "cross", "u-turn")] == badges, slide.shot
             rings = [box for box in only(parts, "box") if box.element.get("fill") == "none"]
@@ -218,9 +222,9 @@ def check_lesson(patches, columns, rows, limit, seconds, steps, allows_turns=Tru
         check_caption(film, slide)
         check_quilt(film, slide)
         check_tray(film, slide)
-        animation.check_letters(slide)
+        check_letters(slide)
         if not allows_turns:
-            animation.check_nothing_is_turned(slide.shapes)
+            check_nothing_is_turned(slide.shapes)
         if kind == "question":
             answer = slides[number].shot
             key.append(f"Slide {number} asks step {end + 1:,}: {answer.headline}")
