@@ -101,8 +101,9 @@ def films():
         yield film
 
 
-def check_h_and_i():
-    """Fourteen seconds into the sampler, H and a faded I lie on their sides."""
+def check_turned_patches_have_upright_letters():
+    """On its side, an H reads as an I. Fourteen seconds into the sampler, patch H and a faded
+    patch I both lie on their sides."""
     film = Film(example("sampler.txt"), 3, 3, 100_000, 90)
     shapes, squares = on_screen(film.quilt, 14_000), quilt_squares(film)
     shapes += [part for shape in shapes for part in shape.parts]
@@ -130,7 +131,7 @@ def check_crowded_rows():
 
 
 def main():
-    check_h_and_i()
+    check_turned_patches_have_upright_letters()
     check_large_tree()
     check_crowded_rows()
     for film in films():

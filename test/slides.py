@@ -5,12 +5,12 @@ import itertools
 import pathlib
 import random
 
-from checks.captions import check_step_caption, named_snag
+from checks.captions import check_step_caption
 from checks.patches import check_letters, check_nothing_is_turned
-from checks.quilt import check_marked_square, quilt_squares
+from checks.quilt import check_marked_square, check_snag, quilt_squares
 from checks.tray import check_tray_marks
 from checks.tree import folded_squares, row_at, tree_rows
-from film import Film, Shot, blame, letter
+from film import Film, Shot, letter
 from picture import FOREVER, SVG, Page, near, nearest, numbers, only
 from program import example
 
@@ -121,22 +121,11 @@ def check_quilt(film, slide):
     # A patch is three shapes, with its button and its letter. A faded one has a veil too.
     faded = patches[len(layout) :]
     marks = drawn[3 * len(layout) + 4 * len(faded) :]
-    stuck = shot.before + [patch.value for patch in faded]
+    reached = shot.before + [patch.value for patch in faded]
     assert bool(faded) == (shot.kind == "summary"), shot
-    culprits, words = {}, []
-    if shot.kind == "summary":
-        culprits, snag = film.culprits(stuck), named_snag(shot)
-        assert stuck in shot.retreats and (len(stuck), blame(culprits)) == snag, shot
-        words = [f"stuck ×{film.snags(shot)[snag]:,}"]
-    elif shot.kind == "retreat":
-        culprits, fit = film.culprits(stuck), film.fit_count(stuck)
-        words = [f"{fit} tried" if fit else "nothing fits"]
-    elif shot.kind == "ending" and film.ending == "Undecided":
-        words = ["undecided"]
-    elif shot.kind in ("opening", "ending"):
-        assert not marks, shot
-        return
-    check_marked_square(film, marks, squares[len(stuck)], culprits, words)
+    if faded:
+        check_snag(film, shot, reached)
+    check_marked_square(film, shot, marks, squares, reached)
 
 
 def check_tray(film, slide):

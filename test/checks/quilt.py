@@ -62,8 +62,29 @@ def check_quilt_is_legal(film):
                 assert faces[one][BOTTOM] != faces[other][TOP], ms
 
 
-def check_marked_square(film, marks, square, culprits, words):
-    """Only `square` is outlined and labeled, and only its culprits' seams are crossed."""
+def expected_marks(film, shot, layout):
+    """The culprits and the words for the square after `layout`, or None if no square is marked."""
+    if shot.kind in ("placement", "question"):
+        return {}, []
+    if shot.kind == "retreat":
+        fit = film.fit_count(layout)
+        return film.culprits(layout), [f"{fit} tried" if fit else "nothing fits"]
+    if shot.kind == "summary":
+        return film.culprits(layout), [f"stuck ×{film.snags(shot)[named_snag(shot)]:,}"]
+    if shot.kind == "ending" and film.ending == "Undecided":
+        return {}, ["undecided"]
+    return None
+
+
+def check_marked_square(film, shot, marks, squares, layout):
+    """Only the square after `layout` is outlined and labeled, and only its culprits' seams are
+    crossed. In a summary, `layout` has the faded patches too."""
+    expected = expected_marks(film, shot, layout)
+    if expected is None:
+        assert not marks, shot
+        return
+
+    square, (culprits, words) = squares[len(layout)], expected
     outlines = [box for box in only(marks, "box") if box.element.get("fill") == "none"]
     assert [near(box.at, square.at) for box in outlines] == [True]
     assert [text.value for text in only(marks, "text") if square.holds(text.at)] == words
@@ -76,6 +97,12 @@ def check_marked_square(film, marks, square, culprits, words):
         assert near(cross.at, (square.x + x * half, square.y + y * half))
         assert near(strip.at, square.at) and film.fabric(strip.element) == fabric
         assert all(y < 0 for _, y in strip.value) and strip.degrees % 360 == 90 * side
+
+
+def check_snag(film, shot, layout):
+    """Nothing fit after `layout` during this summary, for the reason that its caption gives."""
+    assert layout in shot.retreats and film.fit_count(layout) == 0, shot
+    assert (len(layout), blame(film.culprits(layout))) == named_snag(shot), shot
 
 
 def check_fast_forward(film, shot, marks):
@@ -93,11 +120,8 @@ def check_fast_forward(film, shot, marks):
     if len(glimpses) > 1:
         seen.add("quilt: several glimpses")
 
-    snag, culprits = named_snag(shot), film.culprits(stuck)
-    assert stuck in shot.retreats and film.fit_count(stuck) == 0, shot
-    assert (len(stuck), blame(culprits)) == snag, shot
-    words = [f"stuck ×{film.snags(shot)[snag]:,}"]
-    check_marked_square(film, on_screen(marks, shot.end - 1), squares[len(stuck)], culprits, words)
+    check_snag(film, shot, stuck)
+    check_marked_square(film, shot, on_screen(marks, shot.end - 1), squares, stuck)
 
 
 def check_quilt_marks(film):
@@ -114,17 +138,8 @@ def check_quilt_marks(film):
         # The marks are up from the start of the shot until past its middle, and none is a patch.
         assert all(mark.begin == shot.begin and mark.end > shot.middle for mark in marks), shot
         assert not only(marks, "patch"), shot
-        square = len(shot.before)
-        if shot.kind == "placement":
-            check_marked_square(film, marks, squares[square], {}, [])
-        elif shot.kind == "retreat":
-            fit, culprits = film.fit_count(shot.before), film.culprits(shot.before)
-            words = [f"{fit} tried" if fit else "nothing fits"]
-            check_marked_square(film, marks, squares[square], culprits, words)
-            if culprits != model.neighbors(film.patches, film.columns, shot.before):
+        check_marked_square(film, shot, marks, squares, shot.before)
+        if shot.kind == "retreat":
+            if film.culprits(shot.before) != model.neighbors(film.patches, film.columns, shot.before):
                 seen.add("quilt: an innocent neighbor")
-        elif shot.kind == "ending" and film.ending == "Undecided":
-            check_marked_square(film, marks, squares[square], {}, ["undecided"])
-        else:
-            assert not marks, shot
     assert not unclaimed

@@ -7,6 +7,11 @@ from picture import FOREVER, only
 BEATS = {"opening": 2, "placement": 1, "retreat": 2, "summary": 3, "ending": 3}
 
 
+def timeline_marker(film):
+    [marker] = [box for box in only(film.shapes, "box") if box.moves and box not in film.buttons]
+    return marker
+
+
 def check_timing(film):
     """The shots share out the whole running time, and nothing happens after it."""
     total, beats, now = sum(BEATS[shot.kind] for shot in film.shots), 0, 0
@@ -17,7 +22,7 @@ def check_timing(film):
     assert ("faster than --pace" in film.report) == (film.length < 1000 * total), film.report
 
     # The timeline's marker moves for the whole time. All else has come to rest by the ending.
-    [marker] = [box for box in only(film.shapes, "box") if box.moves and box not in film.buttons]
+    marker = timeline_marker(film)
     assert [move[1:3] for move in marker.moves] == [(0, film.length)]
     rest = film.shots[-1].begin
     for shape in film.shapes:
@@ -28,7 +33,7 @@ def check_timing(film):
 def check_timeline(film):
     """Each shot has a stripe where the marker is as it begins, in its caption's color. Placements,
     retreats and summaries each have a color of their own."""
-    [marker] = [box for box in only(film.shapes, "box") if box.moves and box not in film.buttons]
+    marker = timeline_marker(film)
     [(_, _, _, (offset, _), _)] = marker.moves
     stripes = [box for box in only(film.shapes, "box") if box.y == marker.y and box is not marker]
     texts = {(text.value, text.span): text for text in only(film.shapes, "text")}

@@ -5,6 +5,10 @@ from checks.key import check_key
 from film import letter
 from picture import FOREVER, near, only
 
+# The rows share the panel's height, less its heading and the margin at its foot.
+PANEL_HEIGHT, HEADING_HEIGHT, MARGIN = 438, 34, 16
+ROWS_HEIGHT = PANEL_HEIGHT - HEADING_HEIGHT - MARGIN
+
 
 def folded_squares(film):
     """How many squares have to share the row below the start, or 0 if each has its own."""
@@ -34,7 +38,8 @@ def tree_rows(film, folded):
     names += [f"square {at + 1}" for at in range(folded, film.columns * film.rows)]
     labels = {text.value: row_at(rows, text.y) for text in film.tree if text.value in names}
     assert len(rows) == len(names) and labels == {words: row for row, words in enumerate(names)}
-    assert all(abs(below - above - 388 / len(rows)) < 0.05 for above, below in zip(rows, rows[1:]))
+    row_height = ROWS_HEIGHT / len(rows)
+    assert all(abs(below - above - row_height) < 0.05 for above, below in zip(rows, rows[1:]))
     return rows[:1] + rows[1:2] * max(folded - 1, 0) + rows[1:]
 
 
