@@ -14,7 +14,9 @@ test "steps are counted from 1" {
   expect parse(each("0", "0-3", "3-0", "1,000")) fails :step_zero
 }
 
-test "order, overlaps and repeats don't matter" (pairs: List<(u8, u8)>) {
+test "the order of asked ranges, their overlaps and their repeats don't matter" (
+  pairs: List<(u8, u8)>,
+) {
   ranges = pairs.map(((a, b)) => StepRange { first: Int(min(a, b)) + 1, last: Int(max(a, b)) + 1 })
   asked = positions(ranges, 256)
   for at in 0..300 {

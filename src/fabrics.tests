@@ -1,4 +1,5 @@
 import random
+import ./samples { pick }
 
 fn described(names: List<Text>) -> List<Text> {
   looks(names).map(look => "{look.color} {look.print}")
@@ -38,13 +39,13 @@ test "a fabric looks as its name says, unless an earlier one asks for just that"
   // A color has only so many prints, so with more fabrics than that, some can't have their color.
   for _ in 0..Print.all.size {
     wish = Wish {
-      dye: if rng.chance(0.8) { Dye.all[rng.below(2)] } else { none },
+      dye: if rng.chance(0.8) { pick(edit rng, Dye.all[..2]) } else { none },
       print: if rng.chance(0.6) { rng.choice(Print.all) } else { none },
     }
 
     var words: List<Text> = ["cotton", wish.dye?.name else "", wish.print?.name else ""]
     rng.shuffle(edit words)
-    names.push(words.join(gaps[rng.below(gaps.size)]))
+    names.push(words.join(pick(edit rng, gaps)))
     wishes.push(wish)
   }
 

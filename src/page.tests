@@ -83,7 +83,7 @@ test "a slide is written the same way, whatever comes after it" (seed: u64) {
   expect_no_sign_of_later_steps(puzzle, storyboard.make_lesson(puzzle, found, 20s, 1s, asked, 999))
 }
 
-test "so is a slide whose tree is folded" {
+test "a slide with a folded tree is written the same way, whatever comes after it" {
   puzzle = samples.puzzle(
     13,
     1,

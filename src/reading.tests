@@ -1,5 +1,6 @@
 import random
 import unicode
+import ./samples { pick }
 
 const one_square = Grid { columns: 1, rows: 1 }
 
@@ -35,7 +36,7 @@ const gaps: List<Text> = [" ", "\t", "\u{a0}", "\u{3000}"]
 const unseen: List<Text> = ["\u{ad}", "\u{200b}", "\u{200e}", "\u{2060}", "\u{fe0f}", "\u{feff}"]
 
 fn sprinkle(edit rng: random.Rng, among: [Text]) -> Text {
-  if rng.chance(0.2) { among[rng.below(among.size)] } else { "" }
+  if rng.chance(0.2) { pick(edit rng, among) } else { "" }
 }
 
 // Types `name` in any mix of cases, with some of `extras` in and around it.
@@ -88,8 +89,6 @@ const sides_in_order: List<Text> = ["top", "right", "bottom", "left"]
 
 // What can come between patches, or before the first.
 const fillers: List<Text> = ["", "", "\n", " \r\n", ",,,\n", "# top right bottom left\n"]
-
-fn pick(edit rng: random.Rng, among: [Text]) -> Text { among[rng.below(among.size)] }
 
 fn in_quotes(edit rng: random.Rng, name: Str) -> Text {
   "{sprinkle(edit rng, unseen)}\"{name.replace(`"`, `""`)}\"{sprinkle(edit rng, unseen)}"

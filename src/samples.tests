@@ -1,7 +1,9 @@
-// Puzzles for the tests of every module.
+// Puzzles and random choices for the tests of every module.
 import random
 import ./quilt { Grid, Length, Patch, Puzzle }
 import ./reading
+
+pub fn pick<T: Copy>(edit rng: random.Rng, among: [T]) -> T { among[rng.below(among.size)] }
 
 pub fn puzzle(columns: Length, rows: Length, patches: Str) -> Puzzle {
   reading.parse_puzzle(patches, Grid { columns, rows })
@@ -26,7 +28,7 @@ pub fn scraps(seed: u64) -> Puzzle {
   grid = Grid { columns: 1 + rng.below(3), rows: 1 + rng.below(2) }
   var patches = List<Patch>()
   for _ in 0..min(grid.squares() + rng.below(2), 6) {
-    sides = List.filled_by(4, _ => [0, 0, 0, 0, 0, 1, 1, 2][rng.below(8)])
+    sides = List.filled_by(4, _ => pick(edit rng, [0, 0, 0, 0, 0, 1, 1, 2]))
     patches.push(Patch { top: sides[0], right: sides[1], bottom: sides[2], left: sides[3] })
   }
 

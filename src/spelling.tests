@@ -1,4 +1,5 @@
 import random
+import ./samples { pick }
 
 test "no letter of any script makes another name by its case, or by how its accents were typed" {
   for code in 0..0x20000 {
@@ -29,11 +30,7 @@ const letters: List<Text> = [
 
 fn typed(edit rng: random.Rng, name: [Int]) -> Text {
   var text = ""
-  for letter in name {
-    ways = unicode.words(letters[letter])
-    text += ways[rng.below(ways.size)]
-  }
-
+  for letter in name { text += pick(edit rng, unicode.words(letters[letter])) }
   text
 }
 

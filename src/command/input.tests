@@ -130,7 +130,7 @@ test "a Turkish name in capitals is the same fabric" with scenarios {
   })
 }
 
-test "other accents and punctuation still make another fabric" with scenarios {
+test "an accent or punctuation makes another fabric" with scenarios {
   list = ["rosé ", "ROSE ", `"the “best” rose" `].map(name => name.repeat(4)).join("\n")
   with_tool(() => {
     expect report_for(list, "3x1").starts_with("Finished in 3 steps.")

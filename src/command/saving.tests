@@ -2,7 +2,7 @@
 import server/scenarios { check_concurrent, read_file, run_command, write_file }
 import ../main { make_lesson, pair, refusal, with_tool }
 
-test "the list of patches is never overwritten" with scenarios {
+test "a list that's named as a file isn't overwritten by --out" with scenarios {
   with_tool(() => {
     expect run_command("pair -g 2x1 -o ./pair")
       == refusal("--out would overwrite the list of patches")
@@ -10,7 +10,7 @@ test "the list of patches is never overwritten" with scenarios {
   })
 }
 
-test "nor is it overwritten when it comes by standard input" with scenarios {
+test "a list that comes by standard input isn't overwritten by --out" with scenarios {
   with_tool(() => {
     expect run_command("- -g 2x1 -o pair", input: pair)
       == refusal("--out would overwrite the list of patches")
