@@ -156,6 +156,11 @@ test "headings in any other order are refused" (seed: u64) {
     == "line {above.count("\n")}: the columns have to be in the order top, right, bottom, left"
 }
 
+test "a title of four words, or a row of other headings, is a patch" {
+  expect read_back(each("Patches for Monday class", "north,east,south,west") + "\na b c d").size
+    == 2
+}
+
 // Four different names, full of the characters that mean something in a list.
 fn awkward_names(edit rng: random.Rng) -> List<Text> {
   var names = List<Text>()
@@ -286,6 +291,13 @@ test "straight quotes excuse a curly one only if they're around its whole name" 
   expect parse_puzzle(`"a"” b c d`, one_square) fails :bad_line(1, :more_after_quote)
 }
 
+test "a curly quote is what's refused, if its cell has another flaw too" {
+  expect parse_puzzle(each(`"a “b, c, d, e`, `"a"x “b, c, d, e`), one_square) fails :bad_line(
+    1,
+    :curly_quote,
+  )
+}
+
 test "commas divide a line unless they're all in quotes or a comment" {
   expect read_back(`red "a, b" "c," "d, e" # f, g`) == [["red", "a, b", "c,", "d, e"]]
   expect read_back(`the "old" red, 2" dots, c, d`) == [[`the "old" red`, `2" dots`, "c", "d"]]
@@ -294,6 +306,17 @@ test "commas divide a line unless they're all in quotes or a comment" {
 
   // Splitting these at their commas would give four names, which nobody meant.
   expect refusal_of(each(`red "a, b, c, d" gold`, `red "a, b"x "c, d" "e, f"`)) is not none
+}
+
+test "a tab is just a space, and a semicolon is an ordinary character" {
+  expect read_back("sea foam\tnavy\tgold") == [["sea", "foam", "navy", "gold"]]
+  expect read_back("a, b\tc, d, e") == [["a", "b c", "d", "e"]]
+  expect parse_puzzle("a;b;c;d", one_square) fails :not_four_fabrics(1, 1)
+}
+
+test "only a newline ends a line or a comment" {
+  gap = each("\r", "\u{b}", "\u{2028}")
+  expect read_back("a b{gap}c d # A{gap}e f g h") == [["a", "b", "c", "d"]]
 }
 
 test "all that's on a line is read or refused, but for a comment" (seed: u64) {

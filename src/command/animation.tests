@@ -1,6 +1,6 @@
 // The animation, and the report that comes with it.
 import server/scenarios { CommandResult, read_file, run_command }
-import ../main { pair, with_tool }
+import ../main { pair, report_for, with_tool }
 
 test "the same animation is printed or saved, and the result is reported" with scenarios {
   with_tool(() => {
@@ -29,6 +29,8 @@ test "a running time that's too short for the pace is pointed out" with scenario
   with_tool(() => {
     expect run_command("pair -g 2x1 -t 10s").stderr.ends_with("2 shown + 4 summarized = 6 steps\n")
     expect run_command("pair -g 2x1 -t 9s").stderr.ends_with("since 9s is too short for it.\n")
+    expect report_for(pair, "2x1", "--time 9s")
+      .contains("The animation is faster than --pace, since 9s is too short for it.")
     expect run_command("pair -g 2x1 -t 9s --pace 500ms").stderr
       .ends_with("6 shown + 0 summarized = 6 steps\n")
   })

@@ -1,6 +1,6 @@
 // Which puzzle a list stands for, and which lists and options are refused.
 import server/scenarios { read_file, run_command, write_file }
-import ../main { refusal, report_for, with_tool }
+import ../main { pair, refusal, report_for, with_tool }
 
 fn expect_refusal(list: Str, grid: Str, message: Str) {
   write_file("patches.txt", list)
@@ -20,6 +20,12 @@ test "bad input is refused" with scenarios {
     for option in ["-t 0s", "--pace 0s", "--limit -1"] {
       expect run_command("pair -g 2x1 {option}").exit_code == 2
     }
+  })
+}
+
+test "too few patches for the grid make no animation" with scenarios {
+  with_tool(() => {
+    expect_refusal(pair, "2x2", "the grid needs 4 patches, but the list has 2")
   })
 }
 
@@ -85,6 +91,14 @@ test "within a name, a curly quote or apostrophe is the same as a straight one" 
   with_tool(() => {
     report = report_for(each(birds, stripes.join("\n")), "2x1")
     expect report.starts_with("No layout exists.") and report.contains("which took 4 steps")
+  })
+}
+
+test "the quotation marks of other languages are ordinary characters" with scenarios {
+  name = each("«red»", "»red«", "‚red")
+  with_tool(() => {
+    expect report_for("{name} ".repeat(4) + "\nred red red red\n", "2x1")
+      .starts_with("Finished in 2 steps.")
   })
 }
 

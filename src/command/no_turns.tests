@@ -51,6 +51,8 @@ test "--no-turns doesn't report that no layout exists, when turning would give o
   with_tool(() => {
     expect report_for(list, "2x1").starts_with("Finished")
     expect report_for(list, "2x1", "--no-turns") == report
+    expect run_command("- --grid 2x1 --no-turns --out quilt.svg", input: list)
+      == CommandResult { stderr: report }
     expect run_command("- -g 2x1 --no-turns --slides out", input: list)
       == CommandResult { stderr: "{report}Saved 6 slides.\n" }
   })

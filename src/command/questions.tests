@@ -22,6 +22,15 @@ test "the report ends with the answers, in the order of the steps" with scenario
   })
 }
 
+test "the answer key calls the 27th patch AA" with scenarios {
+  list = "navy red navy gold\n".repeat(27)
+  with_tool(() => {
+    run = run_command("- --grid 27x1 --slides lesson --ask 27", input: list)
+    expect run.exit_code == 0 and run.stdout == ""
+    expect run.stderr.ends_with("Slide 28 asks step 27: Place AA on square 27.\n")
+  })
+}
+
 test "a question opens its summary, and the next lesson removes the extra slides" with scenarios {
   with_tool(() => {
     deep = make_lesson("--ask 700")

@@ -20,7 +20,9 @@ test "a list that comes by standard input isn't overwritten by --out" with scena
 
 test "an animation that can't be saved is a failure" with scenarios {
   with_tool(() => {
-    expect run_command("pair -g 2x1 -o nowhere/out.svg").exit_code == 3
+    run = run_command("pair -g 2x1 -o nowhere/out.svg")
+    expect run.exit_code == 3 and run.stdout == ""
+    expect run.stderr.starts_with("backtrack: couldn't write the animation")
   })
 }
 

@@ -12,6 +12,13 @@ test "there's a slide for each of the animation's shots" with scenarios {
   })
 }
 
+test "a lesson with no steps has just its opening and its ending" with scenarios {
+  with_tool(() => {
+    run = run_command("pair --grid 2x1 --limit 0 --slides lesson")
+    expect run.exit_code == 0 and run.stdout == "" and run.stderr.ends_with("Saved 2 slides.\n")
+  })
+}
+
 test "slides need no time, so there's no warning about the pace" with scenarios {
   with_tool(() => {
     expect run_command("pair -g 2x1 -t 1us --slides new/lesson").stderr
