@@ -61,6 +61,13 @@ pub fn failed_badge(center: Point, radius: F64) -> Html {
   badge(center, radius, ink, "M-2-5L-5-2L-2 1M-5-2H2A3.2 3.2 0 0 1 2 4.5H-1")
 }
 
+// A triangle, which always stands for a summary. `base` is how far down the page it reaches.
+pub fn triangle(tip: Point, base: F64, width: F64, fill: Str = "#e4dbf7") -> Html {
+  """
+    <path d="M{px(tip.x)} {px(tip.y)}L{px(tip.x + width / 2.0)} {px(base)}h{px(-width)}Z" fill="{fill}" stroke="{condensing}" stroke-linejoin="round"/>
+    """
+}
+
 pub type Anchor = start | middle | end
 
 // Text that would be wider than `max_width` is set smaller.

@@ -3,6 +3,7 @@
 import markup
 import ./captions
 import ./fabrics
+import ./heading { Heading, Symbol }
 import ./motion { View }
 import ./quilt { Choice, Fabric, Neighbors, Puzzle }
 import ./storyboard { Shot, Stay, Storyboard }
@@ -72,19 +73,14 @@ fn all_options(puzzle: Puzzle) -> List<Choice> {
   options
 }
 
+fn Tray.heading(self) -> Heading { Heading { panel: @area, middle: 17.0 } }
+
 fn Tray.key(self, has_clashes: Bool) -> Html {
-  font = Font { size: 14.0, color: svg.muted }
-  x = @area.width - 450.0
-  Html.join([
-    if has_clashes { svg.clash_badge(@area.at(x, 17.0), 9.0) } else { "" },
-    svg.text(
-      if has_clashes { "clashes on this side" } else { "clashes aren't marked" },
-      @area.at(x + 15.0, 17.0),
-      font,
-    ),
-    svg.failed_badge(@area.at(x + 190.0, 17.0), 9.0),
-    svg.text("already tried, and led to a dead end", @area.at(x + 205.0, 17.0), font),
-  ])
+  entries: List<(Symbol, Str)> = [
+    if has_clashes { (:clash, "clashes on this side") } else { (:blank, "clashes aren't marked") },
+    (:failed, "already tried, and led to a dead end"),
+  ]
+  @heading().key(entries, column_width: 190.0)
 }
 
 // Which options clash depends only on the neighboring fabrics. So the marks are defined once for
@@ -147,7 +143,6 @@ fn Tray.ring(self, choice: Choice, color: Str) -> Html {
 }
 
 fn Tray.marks(self, puzzle: Puzzle, shot: Shot) -> Html {
-  font = Font { size: 16.0, is_bold: true }
   if shot.event is :opening | :ending(:finished) {
     which = if puzzle.allows_turns {
       "in each turn that looks different"
@@ -155,12 +150,10 @@ fn Tray.marks(self, puzzle: Puzzle, shot: Shot) -> Html {
       "with no turning"
     }
 
-    return svg.text("The patches, {which}", @area.at(16.0, 17.0), font)
+    return @heading().title("The patches, {which}")
   }
 
-  var parts: List<Html> = [
-    svg.text("Options for square {shot.square + 1}", @area.at(16.0, 17.0), font),
-  ]
+  var parts: List<Html> = [@heading().title("Options for square {shot.square + 1}")]
   if shows_clashes(shot) {
     for layer in Layer.all {
       if shot.neighbors.above is some(fabric) { parts.push("<use href='#{layer}-top{fabric}'/>") }

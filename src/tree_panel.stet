@@ -4,6 +4,7 @@ import markup
 import ./captions
 import ./digest { Digest }
 import ./fabrics
+import ./heading { Heading, Symbol }
 import ./motion { View }
 import ./quilt { Choice, Puzzle }
 import ./storyboard { Shot }
@@ -83,17 +84,13 @@ fn TreePanel.center(self, node: Node) -> Point {
 }
 
 fn TreePanel.heading(self) -> Html {
-  font = Font { size: 14.0, color: svg.muted }
-  x = @area.width - 450.0
-  Html.join([
-    svg.text("Search tree", @area.at(16.0, 19.0), Font { size: 16.0, is_bold: true }),
-    svg.clash_badge(@area.at(x, 19.0), 9.0),
-    svg.text("nothing fit next", @area.at(x + 15.0, 19.0), font),
-    svg.failed_badge(@area.at(x + 138.0, 19.0), 9.0),
-    svg.text("all below failed", @area.at(x + 153.0, 19.0), font),
-    triangle(@area.at(x + 276.0, 10.0), @area.y + 27.0, 18.0),
-    svg.text("steps summarized", @area.at(x + 292.0, 19.0), font),
-  ])
+  heading = Heading { panel: @area, middle: 19.0 }
+  entries: List<(Symbol, Str)> = [
+    (:clash, "nothing fit next"),
+    (:failed, "all below failed"),
+    (:summary, "steps summarized"),
+  ]
+  Html.join([heading.title("Search tree"), heading.key(entries, column_width: 138.0)])
 }
 
 // Where rows are too close to label them all, the folded one comes first, and then the lower ones.
@@ -241,14 +238,8 @@ fn TreePanel.summary(self, node: Node, found: Digest) -> Html {
   }
 
   Html.join([
-    triangle(tip, base, width),
-    @view.during(shot.span, triangle(tip, base, width, fill: svg.condensing)),
+    svg.triangle(tip, base, width),
+    @view.during(shot.span, svg.triangle(tip, base, width, fill: svg.condensing)),
     svg.text(found.steps.with_commas(), Point { ..center, y: base + 10.0 }, font),
   ])
-}
-
-fn triangle(tip: Point, base: F64, width: F64, fill: Str = "#e4dbf7") -> Html {
-  """
-    <path d="M{svg.px(tip.x)} {svg.px(tip.y)}L{svg.px(tip.x + width / 2.0)} {svg.px(base)}h{svg.px(-width)}Z" fill="{fill}" stroke="{svg.condensing}" stroke-linejoin="round"/>
-    """
 }
