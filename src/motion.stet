@@ -7,8 +7,18 @@ import markup
 import ./storyboard { Shot, Span }
 import ./svg { Point }
 
+// The moments within a shot, as percentages of it. A slide is taken at `resting`, so whatever moves
+// in any panel has to be at rest by then, and mustn't have begun to leave.
+pub const settling = 35  // when a summary stops flickering through its attempts
+pub const landing = 60   // when a placed patch arrives
+const resting = 65
+pub const lifting = 70  // when a patch that's taken back leaves, after the cause has been seen
+
 // A still has just what's on screen at one instant. The rest is left out of it, and not hidden.
 pub type View = animated | still(Duration)
+
+// The still that stands for a shot on its slide.
+pub fn View.of_slide(shot: Shot) -> View { :still(shot.span.part(0, resting).end) }
 
 // Whether the view may tell of what happens at `time`.
 pub fn View.reaches(self, time: Duration) -> Bool {

@@ -34,24 +34,23 @@ pub fn draw(puzzle: Puzzle, board: Storyboard) -> Text {
 pub fn draw_slide(puzzle: Puzzle, board: Storyboard, at: Size) -> Text {
   proved require story.is_honest(puzzle, board.shots)
 
-  instant = board.shots[at].span.part(0, quilt_panel.resting).end
-  compose(puzzle, board, :still(instant), navigation(at, board.shots.size))
+  compose(puzzle, board, View.of_slide(board.shots[at]), navigation(at, board.shots.size))
 }
 
 fn compose(puzzle: Puzzle, board: Storyboard, view: View, footer: Html) -> Text {
   title = "Watching a search backtrack"
-  options = Tray.new(puzzle.patches.size, tray_area)
+  tray = Tray.new(puzzle.patches.size, tray_area)
   parts: List<Html> = [
     fabrics.definitions(puzzle),
     svg.box(whole, svg.paper),
     svg.text(title, whole.at(24.0, 28.0), Font { size: 26.0, is_bold: true }),
     fabrics.legend(puzzle, legend_area),
-    options.draw(puzzle, board, view),
+    tray.draw(puzzle, board, view),
     tree_panel.draw(puzzle, board.shots, tree_area, view),
     footer,
     Html.join(view.shots(board.shots).map(shot => view.in_shot(shot, narration(puzzle, shot)))),
     // This is last, as patches fly over the rest.
-    QuiltPanel.new(puzzle.grid, quilt_area, view).draw(board, options),
+    QuiltPanel.new(puzzle.grid, quilt_area, view).draw(board, tray),
   ]
   page: Html = """
     <svg xmlns="http://www.w3.org/2000/svg" viewBox="0 0 {whole.width} {whole.height}" font-family="Helvetica, Arial, sans-serif">

@@ -3,21 +3,13 @@
 import markup
 import ./digest { Digest }
 import ./fabrics
-import ./motion { Pose, View }
+import ./motion { Pose, View, landing, lifting, settling }
 import ./quilt { Choice, Fabric, Grid, Neighbors }
 import ./storyboard { Shot, Span, Stay, Storyboard }
 import ./svg { Area, Font, Point }
 import ./tray { Tray }
 
 const margin = 16.0
-
-// These are percentages of a shot.
-const landing = 60   // when a placed patch arrives
-const lifting = 70   // when a patch that's taken back leaves, after the cause has been seen
-const settling = 35  // when a summary stops flickering through its attempts
-
-// When a slide is taken, which is after landing and settling, and before lifting.
-pub const resting = 65
 
 // `side` is the width of a square.
 pub type QuiltPanel { area: Area, grid: Grid, side: F64, view: View }
@@ -52,11 +44,16 @@ fn QuiltPanel.empty_square(self, square: Size) -> Html {
 }
 
 fn QuiltPanel.patch(self, stay: Stay, tray: Tray) -> Html {
-  if @view is :still(_) {
-    patch = fabrics.draw_patch(stay.choice, @center(stay.square), @side)
-    return @view.between(stay.placed.start, stay.removed?.end, patch)
+  shape = match @view {
+    :animated => @flying_patch(stay, tray)
+    :still(_) => fabrics.draw_patch(stay.choice, @center(stay.square), @side)
   }
 
+  @view.between(stay.placed.start, stay.removed?.end, shape)
+}
+
+// A patch that flies from the tray to its square, and back if it's taken back.
+fn QuiltPanel.flying_patch(self, stay: Stay, tray: Tray) -> Html {
   // The patch leaves the tray as it was listed, so that students see it turn on the way.
   in_tray = Pose {
     center: tray.center(Choice { ..stay.choice, turn: 0 }),
@@ -73,8 +70,7 @@ fn QuiltPanel.patch(self, stay: Stay, tray: Tray) -> Html {
   departure = stay.removed.map(span => span.part(lifting, 100))
   shape: Html = "<use href='#patch{stay.choice.patch}'/>"
   button = fabrics.button(stay.choice.patch, Point { x: 0.0, y: 0.0 }, fabrics.patch_size)
-  trip = motion.visit(in_tray, on_quilt, stay.placed.part(0, landing), departure, shape, button)
-  @view.between(stay.placed.start, stay.removed?.end, trip)
+  motion.visit(in_tray, on_quilt, stay.placed.part(0, landing), departure, shape, button)
 }
 
 fn QuiltPanel.explanation(self, shot: Shot) -> Html {
