@@ -39,30 +39,43 @@ pub fn Tray.center(self, choice: Choice) -> Point {
   @area.at(margin + (column + 0.65) * @slot, heading_height + (row + 0.5) * @slot)
 }
 
-pub fn Tray.draw(self, puzzle: Puzzle, board: Storyboard, view: View) -> Html {
-  shots = view.shots(board.shots)
-  has_clashes = shots.any(shot => shows_clashes(shot))
-  var parts: List<Html> = [svg.panel(@area), @key(has_clashes)]
-  if has_clashes {
-    parts.push(@clash_marks(puzzle, (side, fabric) => {
-      view is :animated or shots.any(shot => side.neighbor(shot.neighbors) == fabric)
-    }))
-  }
+// Which clashes the tray has marks for.
+type Clashes =
+  | with_any_fabric    // The animation has them all.
+  | beside(Neighbors)  // A slide only needs those of its own square.
+  | unmarked           // At a question, students work them out.
 
+fn Clashes.in_view(view: View, shots: [Shot]) -> Clashes {
+  if view is :animated { return :with_any_fabric }
+  [shot] = view.shots(shots) else panic("a still has one shot")
+  if shot.event is :question { :unmarked } else { :beside(shot.neighbors) }
+}
+
+fn Clashes.has(self, side: Side, fabric: Fabric) -> Bool {
+  match self {
+    :with_any_fabric => true
+    :beside(neighbors) => side.neighbor(neighbors) == fabric
+    :unmarked => false
+  }
+}
+
+pub fn Tray.draw(self, puzzle: Puzzle, board: Storyboard, view: View) -> Html {
+  clashes = Clashes.in_view(view, board.shots)
+  var parts: List<Html> = [svg.panel(@area), @key(clashes), @define_marks(puzzle, clashes)]
   for choice in all_options(puzzle) {
     parts.push(fabrics.draw_thumbnail(choice, @center(choice), @patch_size()))
   }
 
-  for shot in shots { parts.push(view.in_shot(shot, @marks(puzzle, shot))) }
+  for shot in view.shots(board.shots) {
+    parts.push(view.in_shot(shot, @marks(puzzle, shot, clashes)))
+  }
+
   for stay in board.stays() {
     parts.push(view.between(stay.placed.end, stay.removed?.end, @cover(stay)))
   }
 
   Html.join(parts)
 }
-
-// At a question, students work the clashes out.
-fn shows_clashes(shot: Shot) -> Bool { shot.event is not :question }
 
 fn all_options(puzzle: Puzzle) -> List<Choice> {
   var options = List<Choice>()
@@ -75,18 +88,20 @@ fn all_options(puzzle: Puzzle) -> List<Choice> {
 
 fn Tray.heading(self) -> Heading { Heading { panel: @area, middle: 17.0 } }
 
-fn Tray.key(self, has_clashes: Bool) -> Html {
-  entries: List<(Symbol, Str)> = [
-    if has_clashes { (:clash, "clashes on this side") } else { (:blank, "clashes aren't marked") },
-    (:failed, "already tried, and led to a dead end"),
-  ]
-  @heading().key(entries, column_width: 190.0)
+fn Tray.key(self, clashes: Clashes) -> Html {
+  clash_entry: (Symbol, Str) = match clashes {
+    :with_any_fabric | :beside(_) => (:clash, "clashes on this side")
+    :unmarked => (:blank, "clashes aren't marked")
+  }
+
+  failed_entry: (Symbol, Str) = (:failed, "already tried, and led to a dead end")
+  @heading().key([clash_entry, failed_entry], column_width: 190.0)
 }
 
 // Which options clash depends only on the neighboring fabrics. So the marks are defined once for
-// each fabric and side, and the file doesn't grow by a mark for every option in every shot. A slide
-// only needs those of its own square's neighbors.
-fn Tray.clash_marks(self, puzzle: Puzzle, is_needed: fn(Side, Fabric) -> Bool) -> Html {
+// each fabric and side, and the file doesn't grow by a mark for every option in every shot.
+fn Tray.define_marks(self, puzzle: Puzzle, clashes: Clashes) -> Html {
+  if clashes is :unmarked { return "" }
   var groups = List<Html>()
   offset = 0.34 * @patch_size()
   for side in Side.all {
@@ -97,7 +112,7 @@ fn Tray.clash_marks(self, puzzle: Puzzle, is_needed: fn(Side, Fabric) -> Bool) -
     }
 
     for fabric, choices in clashing {
-      if not is_needed(side, fabric) { continue }
+      if not clashes.has(side, fabric) { continue }
       veils = choices.map(choice => @veil(choice))
       crosses = choices.map(choice => {
         center = @center(choice)
@@ -128,6 +143,14 @@ fn Side.neighbor(self, neighbors: Neighbors) -> Fabric? {
   if self is :top { neighbors.above } else { neighbors.left }
 }
 
+// Shows one of the groups that `define_marks` made.
+fn Side.use_marks(self, layer: Layer, fabric: Fabric) -> Html {
+  match self {
+    :top => "<use href='#{layer}-top{fabric}'/>"
+    :left => "<use href='#{layer}-left{fabric}'/>"
+  }
+}
+
 fn Tray.veil(self, choice: Choice) -> Html {
   svg.box(svg.square_around(@center(choice), @patch_size()), "{svg.card}88")
 }
@@ -142,7 +165,7 @@ fn Tray.ring(self, choice: Choice, color: Str) -> Html {
   )
 }
 
-fn Tray.marks(self, puzzle: Puzzle, shot: Shot) -> Html {
+fn Tray.marks(self, puzzle: Puzzle, shot: Shot, clashes: Clashes) -> Html {
   if shot.event is :opening | :ending(:finished) {
     which = if puzzle.allows_turns {
       "in each turn that looks different"
@@ -154,10 +177,11 @@ fn Tray.marks(self, puzzle: Puzzle, shot: Shot) -> Html {
   }
 
   var parts: List<Html> = [@heading().title("Options for square {shot.square + 1}")]
-  if shows_clashes(shot) {
-    for layer in Layer.all {
-      if shot.neighbors.above is some(fabric) { parts.push("<use href='#{layer}-top{fabric}'/>") }
-      if shot.neighbors.left is some(fabric) { parts.push("<use href='#{layer}-left{fabric}'/>") }
+  for layer in Layer.all {
+    for side in Side.all {
+      if side.neighbor(shot.neighbors) is some(fabric) and clashes.has(side, fabric) {
+        parts.push(side.use_marks(layer, fabric))
+      }
     }
   }
 
