@@ -1,9 +1,9 @@
+import ./filming
 import ./samples
 import ./search
-import ./storyboard
 
 fn script(puzzle: Puzzle, limit: Size, running_time: Duration) -> List<Text> {
-  storyboard.make(puzzle, search.solve(puzzle, limit), running_time, 1s).shots.map(shot => {
+  filming.make(puzzle, search.solve(puzzle, limit), running_time, 1s).shots.map(shot => {
     words = caption(puzzle, shot)
     "{words.headline} {words.detail}"
   })

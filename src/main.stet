@@ -5,6 +5,7 @@ import io
 import system
 import ./asking { StepRange }
 import ./captions
+import ./filming
 import ./folder
 import ./page
 import ./quilt { Puzzle }
@@ -90,7 +91,7 @@ fn run(options: Options) {
 
 fn animate(puzzle: Puzzle, options: Options) {
   found = search.solve(puzzle, options.limit)
-  board = storyboard.make(puzzle, found, options.time, options.pace)
+  board = filming.make(puzzle, found, options.time, options.pace)
   picture = page.draw(puzzle, board)
   io.save_or_print(options.out?.path(), add => add(picture)) catch e { fail cannot_write(e) }
 
@@ -106,7 +107,7 @@ fn save_slides(puzzle: Puzzle, options: Options, ranges: [StepRange], path: Path
     fail Failure.bad_input(mistake.message())
   }
 
-  board = storyboard.make_lesson(
+  board = filming.make_lesson(
     puzzle, found, options.time, options.pace, asked, folder.max_slides,
   ) catch e {
     fail Failure.bad_input(

@@ -24,7 +24,7 @@ const next_area = Area { ..back_area, x: 720.0 }
 
 pub fn draw(puzzle: Puzzle, board: Storyboard) -> Text {
   // The shots have to be true of the puzzle. That their counts of steps are those of the search is
-  // up to storyboard.make.
+  // up to filming.make.
   proved require story.is_honest(puzzle, board.shots)
 
   compose(puzzle, board, :animated, timeline(board))

@@ -1,9 +1,10 @@
 import random
+import ./filming
 import ./samples
 import ./search
 
 fn slides_of(puzzle: Puzzle, limit: Size, asked: [Size] = []) -> List<Text> {
-  board = storyboard.make_lesson(puzzle, search.solve(puzzle, limit), 1m, 1s, Set.of(asked), 999)
+  board = filming.make_lesson(puzzle, search.solve(puzzle, limit), 1m, 1s, Set.of(asked), 999)
   List.filled_by(board.shots.size, at => draw_slide(puzzle, board, at))
 }
 
@@ -80,7 +81,7 @@ test "a slide is written the same way, whatever comes after it" (seed: u64) {
   puzzle = Puzzle { ..samples.scraps(seed), allows_turns: rng.chance(0.5) }
   found = search.solve(puzzle, rng.below(200))
   asked = Set.of(List<Size>.filled_by(2, _ => rng.below(found.steps.size + 1)))
-  expect_no_sign_of_later_steps(puzzle, storyboard.make_lesson(puzzle, found, 20s, 1s, asked, 999))
+  expect_no_sign_of_later_steps(puzzle, filming.make_lesson(puzzle, found, 20s, 1s, asked, 999))
 }
 
 test "a slide with a folded tree is written the same way, whatever comes after it" {
@@ -89,7 +90,7 @@ test "a slide with a folded tree is written the same way, whatever comes after i
     1,
     "navy gold navy gold\nnavy navy navy navy\n" + "red red red red\n".repeat(11),
   )
-  board = storyboard.make_lesson(puzzle, search.solve(puzzle, 20), 30s, 1s, Set.of([7]), 999)
+  board = filming.make_lesson(puzzle, search.solve(puzzle, 20), 30s, 1s, Set.of([7]), 999)
   at = board.shots.size - 2
   expect source_of(puzzle, stopped_after(board, at), at).fold() is not none
   expect_no_sign_of_later_steps(puzzle, board)

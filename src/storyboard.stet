@@ -1,21 +1,8 @@
-// Turns a search into timed shots, each with all the facts that its picture and caption need.
-part proofs/storyboard
-
-import ./condense { Scene }
+// The shots that tell of a search, each with all the facts that its picture and caption need.
+// filming.stet makes them, and the panels draw them.
 import ./digest { Digest }
-import ./legal { is_legal }
-import ./quilt { Choice, Neighbors, Puzzle }
-import ./search {
-  Options, Outcome, Search, Step, are_due, are_true_steps, is_search_of, replayed, taken_back,
-}
-import ./story {
-  are_true_shots, asks_just, is_honest, is_story_of, is_true_shot, run_until, shown_quilt,
-  tally_after, total,
-}
-
-const opening_beats = 2
-const question_beats = 1
-const ending_beats = 3
+import ./quilt { Choice, Neighbors }
+import ./search { Options, Outcome }
 
 pub type Event =
   | opening
@@ -35,7 +22,7 @@ pub fn Span.part(self, from: Int, to: Int) -> Span {
   }
 }
 
-fn share(whole: Duration, parts: Int, out_of: Int) -> Duration {
+pub fn share(whole: Duration, parts: Int, out_of: Int) -> Duration {
   micros =
     whole.micros().mul_div(parts, out_of, :half_even) else panic("a share is at most the whole")
   micros * 1us
@@ -59,114 +46,6 @@ pub data Storyboard {
   beat: Duration,  // how long a placement takes
 }
 
-// `pace` is the least time that a placement should get. The shots always fill `running_time`, so
-// they're slower if the whole search fits, and faster if its surviving path doesn't.
-pub fn make(puzzle: Puzzle, search: Search, running_time: Duration, pace: Duration) -> Storyboard {
-  require pace > 0s, running_time > 0s
-  proved require is_search_of(puzzle, search)
-  claim is_story_of(puzzle, search, result)
-  claim run_until(result.shots, running_time) and result.running_time == running_time
-
-  scenes = condense.plan(search.steps, scene_beats(running_time, pace))
-  film(puzzle, search, scenes, Set(), running_time)
-}
-
-pub data TooManySlides { count: Int }
-
-// The shots that `make` would give, to be drawn as slides. The steps at the `asked` positions are
-// shown too, each after a question.
-pub fn make_lesson(
-  puzzle: Puzzle,
-  search: Search,
-  running_time: Duration,
-  pace: Duration,
-  asked: Set<Size>,
-  max_slides: Size,
-) -> Storyboard {
-  require pace > 0s, running_time > 0s
-  proved require is_search_of(puzzle, search)
-  claim if succeeds {
-    is_story_of(puzzle, search, result) and asks_just(result.shots, asked)
-  }
-
-  claim if succeeds { result.shots.size <= max_slides }
-
-  scenes = condense.plan(search.steps, scene_beats(running_time, pace), asked)
-
-  // The two are the opening and the ending.
-  count = scenes.size + question_count(scenes, asked) + 2
-  if count > max_slides { fail TooManySlides { count } }
-
-  // A slide is an instant within its shot, so each needs some time, however short the animation is.
-  film(puzzle, search, scenes, asked, 1s * count)
-}
-
-fn scene_beats(running_time: Duration, pace: Duration) -> Int {
-  running_time / pace - opening_beats - ending_beats
-}
-
-fn question_count(scenes: [Scene], asked: Set<Size>) -> Int {
-  scenes.count(scene => asked.has(scene.from))
-}
-
-fn film(
-  puzzle: Puzzle,
-  search: Search,
-  scenes: [Scene],
-  asked: Set<Size>,
-  running_time: Duration,
-) -> Storyboard {
-  require running_time > 0s
-  proved require is_search_of(puzzle, search) and condense.covers(scenes, search.steps.size)
-  proved require every scene in scenes {
-    condense.suits(scene, search.steps) and condense.hides_none(scene, asked)
-  }
-
-  claim is_story_of(puzzle, search, result) and asks_just(result.shots, asked)
-  claim result.shots.size == scenes.size + question_count(scenes, asked) + 2
-  claim run_until(result.shots, running_time) and result.running_time == running_time
-
-  total_beats = opening_beats
-    + condense.total_beats(scenes)
-    + question_beats * question_count(scenes, asked)
-    + ending_beats
-  var reel = Reel { running_time, total_beats }
-  reel.shoot(puzzle, :opening, opening_beats)
-  proof one_more_shot(puzzle, search, [], reel.shots[0])
-  for at, scene in scenes {
-    invariant is_in_step(reel, puzzle, search)
-    invariant reel.running_time == running_time and reel.total_beats == total_beats
-    invariant is_on_time(reel)
-      and reel.beats
-        == opening_beats
-          + scenes[..at].sum(done => done.kind.beats)
-          + question_beats * question_count(scenes[..at], asked)
-    invariant total(reel.tally) == if at == 0 { 0 } else { scenes[at - 1].to }
-    invariant reel.shots.size == 1 + at + question_count(scenes[..at], asked)
-    invariant asks_just(reel.shots, asked)
-      and reel.shots[reel.shots.size - 1].event is not :question
-
-    if asked.has(scene.from) {
-      spec before = reel.shots
-      reel.shoot(puzzle, :question, question_beats)
-      proof one_more_shot(puzzle, search, before, reel.shots[before.size])
-    }
-
-    reel.play(puzzle, search, scene)
-  }
-
-  spec earlier = reel.shots
-  reel.shoot(puzzle, :ending(search.outcome), ending_beats)
-  proof one_more_shot(puzzle, search, earlier, reel.shots[earlier.size])
-  proof true_shots_are_honest(puzzle, search, reel.shots)
-  Storyboard {
-    shots: reel.shots,
-    tally: reel.tally,
-    running_time,
-    beat: running_time / total_beats,
-  }
-}
-
 // A shown patch's time on the quilt: the shot that places it, and any that takes it back.
 pub data Stay { choice: Choice, square: Size, placed: Span, removed: Span? = none }
 
@@ -182,74 +61,4 @@ pub fn Storyboard.stays(self) -> List<Stay> {
   }
 
   stays
-}
-
-// The shots so far, and the state of the search after them.
-type Reel {
-  running_time: Duration,
-  total_beats: Int,
-  beats: Int = 0,
-  shots: List<Shot> = [],
-  tally: Tally = Tally {},
-  layout: List<Choice> = [],
-  failed: List<List<Choice>> = [[]],  // for each filled square, and the first empty one
-}
-
-fn Reel.play(edit self, puzzle: Puzzle, search: Search, scene: Scene) {
-  proved require are_true_steps(puzzle, search.steps) and condense.suits(scene, search.steps)
-  proved require scene.kind is :summary or scene.to == scene.from + 1
-  proved require is_in_step(self, puzzle, search) and total(@tally) == scene.from
-  claim is_in_step(self, puzzle, search) and total(@tally) == scene.to
-  proved require is_on_time(self) and @beats + scene.kind.beats <= @total_beats
-  claim is_on_time(self) and @beats == old @beats + scene.kind.beats
-  claim @shots.last() is some(shot)
-    and @shots == old @shots + [shot]
-    and shot.event is not :question
-    and (scene.kind is :summary or shot.event is :placement(_, _) | :retreat(_, _))
-
-  spec earlier = @shots
-  @tally.shown += scene.shown()
-  @tally.summarized += scene.summarized()
-  square = @layout.size
-  step = search.steps[scene.from]
-  if scene.kind is :summary {
-    proof condense.dead_ends_change_nothing(puzzle, search.steps, scene.from, scene.to)
-    prove every filled in 0..square {
-      taken_back(search.steps[..scene.to], filled) == taken_back(search.steps[..scene.from], filled)
-    } by {
-      earlier_squares_are_left_alone(puzzle, search.steps, scene.from, scene.to, filled)
-    }
-
-    found = digest.digest(puzzle, edit @layout, search.steps, scene.from, scene.to)
-    @shoot(puzzle, :summary(found), scene.kind.beats)
-    @failed[square].extend(found.branches)
-    proof one_more_shot(puzzle, search, earlier, @shots[earlier.size])
-    return
-  }
-
-  if step.move is :place(choice) {
-    @shoot(puzzle, :placement(choice, step.options), scene.kind.beats)
-    @failed.push([])
-  } else {
-    undone = @layout[square - 1]
-    @shoot(puzzle, :retreat(undone, step.options), scene.kind.beats)
-    @failed.truncate(square)
-    @failed[square - 1].push(undone)
-  }
-
-  step.apply(edit @layout)
-  proof one_more_shot(puzzle, search, earlier, @shots[earlier.size])
-}
-
-fn Reel.shoot(edit self, puzzle: Puzzle, take event: Event, beats: Int) {
-  start = share(@running_time, @beats, @total_beats)
-  @beats += beats
-  @shots.push(Shot {
-    span: Span { start, end: share(@running_time, @beats, @total_beats) },
-    event,
-    square: @layout.size,
-    neighbors: puzzle.next_neighbors(@layout),
-    failed: @failed[@layout.size],
-    tally: @tally,
-  })
 }

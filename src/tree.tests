@@ -1,10 +1,10 @@
+import ./filming
 import ./samples
 import ./search
-import ./storyboard
 import ./quilt { Puzzle }
 
 fn shots_of(puzzle: Puzzle, limit: Size, running_time: Duration) -> List<Shot> {
-  storyboard.make(puzzle, search.solve(puzzle, limit), running_time, 1s).shots
+  filming.make(puzzle, search.solve(puzzle, limit), running_time, 1s).shots
 }
 
 test "dead ends are leaves, to the left of the path that survives" {

@@ -1,12 +1,12 @@
+import ./filming
 import ./samples
 import ./search
-import ./storyboard
 
 // The labels for a strip that has only red patches left after two squares, so it has to retreat.
 fn labels(squares: Int) -> List<Text> {
   list = "navy gold navy gold\nnavy navy navy navy\n" + "red red red red\n".repeat(squares - 2)
   puzzle = samples.puzzle(squares, 1, list)
-  shots = storyboard.make(puzzle, search.solve(puzzle, 8), 1m, 1s).shots
+  shots = filming.make(puzzle, search.solve(puzzle, 8), 1m, 1s).shots
   divide(tree.grow(shots), shots, squares).map(row => row.label())
 }
 

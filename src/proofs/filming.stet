@@ -1,5 +1,5 @@
 // Why the shots are true. Between scenes, the reel has what the solver had after the steps counted.
-part of storyboard
+part of filming
 
 spec fn is_in_step(reel: Reel, puzzle: Puzzle, search: Search) -> Bool {
   taken = total(reel.tally)
