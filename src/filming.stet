@@ -135,12 +135,14 @@ type Reel {
   failed: List<List<Choice>> = [[]],  // for each filled square, and the first empty one
 }
 
+// Adds the scene's shot, and takes the scene's steps.
 fn Reel.play(edit self, puzzle: Puzzle, search: Search, scene: Scene) {
   proved require are_true_steps(puzzle, search.steps) and condense.suits(scene, search.steps)
   proved require scene.kind is :summary or scene.to == scene.from + 1
   proved require is_in_step(self, puzzle, search) and total(@tally) == scene.from
-  claim is_in_step(self, puzzle, search) and total(@tally) == scene.to
   proved require is_on_time(self) and @beats + scene.kind.beats <= @total_beats
+
+  claim is_in_step(self, puzzle, search) and total(@tally) == scene.to
   claim is_on_time(self) and @beats == old @beats + scene.kind.beats
   claim @shots.last() is some(shot)
     and @shots == old @shots + [shot]
@@ -150,35 +152,38 @@ fn Reel.play(edit self, puzzle: Puzzle, search: Search, scene: Scene) {
   spec earlier = @shots
   @tally.shown += scene.shown()
   @tally.summarized += scene.summarized()
-  square = @layout.size
-  step = search.steps[scene.from]
-  if scene.kind is :summary {
-    proof condense.dead_ends_change_nothing(puzzle, search.steps, scene.from, scene.to)
-    prove every filled in 0..square {
-      taken_back(search.steps[..scene.to], filled) == taken_back(search.steps[..scene.from], filled)
-    } by {
-      earlier_squares_are_left_alone(puzzle, search.steps, scene.from, scene.to, filled)
-    }
-
-    found = digest.digest(puzzle, edit @layout, search.steps, scene.from, scene.to)
-    @shoot(puzzle, :summary(found), scene.kind.beats)
-    @failed[square].extend(found.branches)
-    proof one_more_shot(puzzle, search, earlier, @shots[earlier.size])
-    return
+  match scene.kind {
+    :summary => @summarize(puzzle, search.steps, scene)
+    :placement | :retreat => @show(puzzle, search.steps[scene.from], scene.kind.beats)
   }
 
+  proof one_more_shot(puzzle, search, earlier, @shots[earlier.size])
+}
+
+fn Reel.summarize(edit self, puzzle: Puzzle, steps: [Step], scene: Scene) {
+  proved require are_true_steps(puzzle, steps)
+    and condense.are_dead_ends(steps, scene.from, scene.to)
+  proved require @layout == replayed(steps[..scene.from])
+
+  proof dead_ends_leave_the_quilt(puzzle, steps, scene.from, scene.to)
+  found = digest.digest(puzzle, edit @layout, steps, scene.from, scene.to)
+  @shoot(puzzle, :summary(found), scene.kind.beats)
+  @failed[@layout.size].extend(found.branches)
+}
+
+fn Reel.show(edit self, puzzle: Puzzle, step: Step, beats: Int) {
   if step.move is :place(choice) {
-    @shoot(puzzle, :placement(choice, step.options), scene.kind.beats)
+    @shoot(puzzle, :placement(choice, step.options), beats)
     @failed.push([])
   } else {
+    square = @layout.size
     undone = @layout[square - 1]
-    @shoot(puzzle, :retreat(undone, step.options), scene.kind.beats)
+    @shoot(puzzle, :retreat(undone, step.options), beats)
     @failed.truncate(square)
     @failed[square - 1].push(undone)
   }
 
   step.apply(edit @layout)
-  proof one_more_shot(puzzle, search, earlier, @shots[earlier.size])
 }
 
 fn Reel.shoot(edit self, puzzle: Puzzle, take event: Event, beats: Int) {

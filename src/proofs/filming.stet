@@ -24,6 +24,19 @@ proof fn one_more_shot(puzzle: Puzzle, search: Search, shots: [Shot], shot: Shot
   }
 }
 
+// After dead ends, the quilt is as it was, and so is what has been tried on each of its squares.
+proof fn dead_ends_leave_the_quilt(puzzle: Puzzle, steps: [Step], from: Int, to: Int) {
+  require are_true_steps(puzzle, steps), condense.are_dead_ends(steps, from, to)
+  claim replayed(steps[..to]) == replayed(steps[..from])
+  claim every filled in 0..replayed(steps[..from]).size {
+    taken_back(steps[..to], filled) == taken_back(steps[..from], filled)
+  } by {
+    earlier_squares_are_left_alone(puzzle, steps, from, to, filled)
+  }
+
+  condense.dead_ends_change_nothing(puzzle, steps, from, to)
+}
+
 // Dead ends on one square take nothing back from the squares before it.
 proof fn earlier_squares_are_left_alone(
   puzzle: Puzzle,
