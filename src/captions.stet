@@ -40,7 +40,7 @@ pub fn caption(puzzle: Puzzle, shot: Shot) -> Caption {
     :placement(choice, options) => placement(shot, choice, options)
     :retreat(undone, options) => retreat(puzzle, shot, undone, options)
     :summary(found) => summary(puzzle, shot.square, found)
-    :ending(outcome) => ending(puzzle, outcome, shot.tally.shown + shot.tally.summarized)
+    :ending(outcome) => ending(puzzle, outcome, shot.tally.steps())
   }
 }
 
@@ -158,7 +158,7 @@ pub fn answer_key(puzzle: Puzzle, shots: [Shot]) -> List<Text> {
   for at, shot in shots {
     if shot.event is not :question { continue }
     answer = shots[at + 1]
-    step = answer.tally.shown + answer.tally.summarized
+    step = answer.tally.steps()
     lines.push("Slide {at + 1} asks step {step.with_commas()}: {caption(puzzle, answer).headline}")
   }
 
@@ -166,7 +166,7 @@ pub fn answer_key(puzzle: Puzzle, shots: [Shot]) -> List<Text> {
 }
 
 pub fn account(tally: Tally) -> Text {
-  "{tally.shown.with_commas()} shown + {tally.summarized.with_commas()} summarized = {step_count(tally.shown + tally.summarized)}"
+  "{tally.shown.with_commas()} shown + {tally.summarized.with_commas()} summarized = {step_count(tally.steps())}"
 }
 
 pub fn step_count(steps: Int) -> Text { steps.with_noun("step", "steps") }

@@ -30,6 +30,8 @@ pub fn share(whole: Duration, parts: Int, out_of: Int) -> Duration {
 
 pub data Tally { shown: Int = 0, summarized: Int = 0 }
 
+pub fn Tally.steps(self) -> Int { @shown + @summarized }
+
 pub data Shot {
   span: Span,
   event: Event,
