@@ -1,11 +1,12 @@
 // Puts the whole picture together.
 import markup
-import ./quilt_panel { QuiltPanel }
 import ./captions
 import ./fabrics
 import ./folder
+import ./legend
 import ./motion { View }
 import ./quilt { Puzzle }
+import ./quilt_panel { QuiltPanel }
 import ./story
 import ./storyboard { Event, Shot, Span, Storyboard }
 import ./svg { Area, Font, Point }
@@ -44,7 +45,7 @@ fn compose(puzzle: Puzzle, board: Storyboard, view: View, footer: Html) -> Text 
     fabrics.definitions(puzzle),
     svg.box(whole, svg.paper),
     svg.text(title, whole.at(24.0, 28.0), Font { size: 26.0, is_bold: true }),
-    fabrics.legend(puzzle, legend_area),
+    legend.draw(puzzle, legend_area),
     tray.draw(puzzle, board, view),
     tree_panel.draw(puzzle, board.shots, tree_area, view),
     footer,

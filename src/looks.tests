@@ -2,7 +2,7 @@ import random
 import ./samples { pick }
 
 fn described(names: List<Text>) -> List<Text> {
-  looks(names).map(look => "{look.color} {look.print}")
+  choose(names).map(look => "{look.color} {look.print}")
 }
 
 test "a name's color and print are used" {
@@ -49,7 +49,7 @@ test "a fabric looks as its name says, unless an earlier one asks for just that"
     wishes.push(wish)
   }
 
-  found = looks(names)
+  found = choose(names)
   expect Set.of(described(names)).size == names.size
   for fabric, wish in wishes {
     if wish.dye is some(dye) { expect found[fabric].color == dye.color() }
