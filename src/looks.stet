@@ -40,36 +40,53 @@ pub data Look { color: Color, print: Print }
 // another fabric. If several name the same color and print, the first has them.
 pub fn choose(names: [Text]) -> List<Look> {
   named = names.map(name => named_color(name))
-  free = Dye.all.map(dye => dye.color()).filter(color => not named.has(color))
+  var stock = Stock { free: Dye.all.map(dye => dye.color()).filter(color => not named.has(color)) }
 
   // The looks that are asked for in full are given out first, so that "red" can't take "red dots".
-  var owners = Map<(u32, Print), Fabric>()
   for fabric, name in names {
     if named[fabric] is some(color) and named_print(name) is some(print) {
-      _ = owners.get_or_insert((color.rgba, print), fabric)
+      _ = stock.give(fabric, Look { color, print })
     }
   }
 
-  var chosen = List<Look>(), spares_used = 0
+  var chosen = List<Look>()
   for fabric, name in names {
-    first_print = if named_print(name) is some(print) { Int(print) } else { fabric }
-    var wanted = copy named[fabric]
-    while chosen.size == fabric {
-      color = wanted.take() else {
-        spares_used += 1
-        spare_color(free, spares_used - 1)
-      }
-
-      prints = List.filled_by(Print.all.size, i => Print.all[(first_print + i) % Print.all.size])
-      open = prints.filter(print => (owners.get((color.rgba, print)) else fabric) == fabric)
-      if open.first() is some(print) {
-        owners[(color.rgba, print)] = fabric
-        chosen.push(Look { color, print })
-      }
+    favorite = named_print(name) else Print.all[fabric % Print.all.size]
+    if named[fabric] is some(color) and stock.give_color(fabric, color, favorite) is some(look) {
+      chosen.push(look)
+    } else {
+      chosen.push(stock.give_spare(fabric, favorite))
     }
   }
 
   chosen
+}
+
+// Which fabric has each look so far. `free` has the dyes that no name mentions.
+type Stock { free: List<Color>, spares_used: Size = 0, owners: Map<(u32, Print), Fabric> = Map() }
+
+// Returns false if another fabric has that look.
+fn Stock.give(edit self, fabric: Fabric, look: Look) -> Bool {
+  @owners.get_or_insert((look.color.rgba, look.print), fabric) == fabric
+}
+
+// The color in the first print that's left, from `favorite` on, or none if all are taken.
+fn Stock.give_color(edit self, fabric: Fabric, color: Color, favorite: Print) -> Look? {
+  for offset in 0..Print.all.size {
+    look = Look { color, print: Print.all[(Int(favorite) + offset) % Print.all.size] }
+    if @give(fabric, look) { return look }
+  }
+
+  none
+}
+
+// A look for a fabric that names no color, or whose color has no print left.
+fn Stock.give_spare(edit self, fabric: Fabric, favorite: Print) -> Look {
+  loop {
+    color = spare_color(@free, @spares_used)
+    @spares_used += 1
+    if @give_color(fabric, color, favorite) is some(look) { return look }
+  }
 }
 
 fn Dye.color(self) -> Color { colors.parse(@hex) else panic("a dye is a hex color") }
