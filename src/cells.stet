@@ -45,18 +45,30 @@ fn divider_of(line: Str) -> Divider {
 }
 
 fn read_cell(edit scanner: Scanner, divider: Divider) -> Text {
-  quoted = read_quoted(edit scanner)
-  bare = read_bare(edit scanner, divider)
-  if quoted is some(name) {
-    (_, later_words) = unicode.split_prefix_where(bare, char => not char.is_space())
-    if has_curly_opening(later_words) { fail Flaw.curly_quote }
-    if not spelling.is_blank(bare) { fail Flaw.more_after_quote }
-    return name
-  }
+  cell = Cell { quoted: read_quoted(edit scanner), bare: read_bare(edit scanner, divider) }
+  if cell.flaw() is some(flaw) { fail flaw }
+  take cell.quoted else take cell.bare
+}
 
-  if has_curly_opening(bare) { fail Flaw.curly_quote }
-  if spelling.trim_start(bare).starts_with(`"`) { fail Flaw.unclosed_quote }
-  bare
+// A cell as it was typed: any name in quotes at its start, and then the rest. A good one has its
+// name in just one of them.
+type Cell { quoted: Text?, bare: Text }
+
+// If a cell has two flaws, the curly quote is the one that's named. It's the harder to see, and it
+// may be why the straight quotes don't pair up.
+fn Cell.flaw(self) -> Flaw? {
+  if has_curly_opening(@unquoted_words()) { return :curly_quote }
+  if @quoted is not none and not spelling.is_blank(@bare) { return :more_after_quote }
+  if spelling.trim_start(@bare).starts_with(`"`) { return :unclosed_quote }
+  none
+}
+
+// The words that begin outside the quotes. What touches a closing quote, as in `"a"”`, is the end
+// of the quoted word, so it's left out.
+fn Cell.unquoted_words(self) -> Str {
+  if @quoted is none { return @bare }
+  (_, later_words) = unicode.split_prefix_where(@bare, char => not char.is_space())
+  later_words
 }
 
 // A curly quote that begins a word may have been typed as a straight one, to open a name.

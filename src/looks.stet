@@ -92,7 +92,7 @@ fn Stock.give_spare(edit self, fabric: Fabric, favorite: Print) -> Look {
 fn Dye.color(self) -> Color { colors.parse(@hex) else panic("a dye is a hex color") }
 
 fn named_color(name: Str) -> Color? {
-  for word in spelling.words(name) {
+  for word in spelling.letter_runs(name) {
     if Dye.from_name(word) is some(dye) { return dye.color() }
     if colors.parse(word) is some(color) and color.alpha() == 255 { return color }
   }
@@ -101,7 +101,7 @@ fn named_color(name: Str) -> Color? {
 }
 
 fn named_print(name: Str) -> Print? {
-  for word in spelling.words(name) {
+  for word in spelling.letter_runs(name) {
     if Print.from_name(word) is some(print) { return print }
   }
 

@@ -6,7 +6,9 @@ const dot_above = '\u{307}'
 // Names have the same key if they differ only in case, in spacing, in how their quotes and
 // apostrophes curl or in what can't be seen. A name with nothing to see has an empty key.
 pub fn key(name: Str) -> Text {
-  with_plain_i(straightened(unicode.name_key(unicode.words(visible(name)).join(""))))
+  unspaced = unicode.words(visible(name)).join("")
+  lower_case = unicode.name_key(unspaced)
+  with_plain_i(straightened(lower_case))
 }
 
 pub fn is_curly_quote(char: Char) -> Bool { char is '“' | '”' | '„' }
@@ -35,12 +37,12 @@ fn with_plain_i(lower_case: Str) -> Text {
   plain
 }
 
-// The runs of letters in a name, in lower case.
-pub fn words(name: Str) -> List<Text> {
+// The runs of letters in a name, in lower case. So `Red/white 2` has `red` and `white`.
+pub fn letter_runs(name: Str) -> List<Text> {
   unicode
     .split_where(unicode.lower(visible(name)), char => not unicode.is_letter(char))
-    .filter(word => not word.is_empty())
-    .map(word => "{word}")
+    .filter(run => not run.is_empty())
+    .map(run => "{run}")
 }
 
 // Whether there's nothing to see in the text.

@@ -1,6 +1,8 @@
 import random
 import ./samples { pick }
 
+expect letter_runs("Red/white 2") == ["red", "white"]
+
 test "no letter of any script makes another name by its case, or by how its accents were typed" {
   for code in 0..0x20000 {
     char = Char.of(u32(code)) else continue
