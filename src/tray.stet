@@ -104,9 +104,10 @@ fn Tray.define_marks(self, puzzle: Puzzle, clashes: Clashes) -> Html {
   if clashes is :unmarked { return "" }
   var groups = List<Html>()
   offset = 0.34 * @patch_size()
+  options = all_options(puzzle)
   for side in Side.all {
     var clashing = List.filled(puzzle.fabrics.size, List<Choice>())
-    for choice in all_options(puzzle) {
+    for choice in options {
       face = puzzle.face(choice)
       clashing[if side is :top { face.top } else { face.left }].push(choice)
     }

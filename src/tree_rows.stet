@@ -33,10 +33,12 @@ fn divide(grown: Tree, shots: [Shot], squares: Size) -> List<Row> {
   [unfolded[0], Row { first: 1, last: trunk }] + unfolded[trunk + 1..]
 }
 
-// The labels are at the left of `area`. `height` is that of one row.
+// The labels are at the left of `area`. `positions` has each depth's place in `all`, and `height`
+// is that of one row.
 pub type Rows {
   area: Area,
   all: List<Row>,
+  positions: List<Size>,
   pub readonly label_width: F64,
   pub readonly height: F64,
 }
@@ -45,14 +47,16 @@ pub fn Rows.new(grown: Tree, shots: [Shot], squares: Size, area: Area) -> Rows {
   all = divide(grown, shots, squares)
   label_width = if all.any(row => row.is_shared()) { shared_label_width } else { plain_label_width }
   height = (area.height - margin) / F64(all.size)
-  Rows { area, all, label_width, height }
+  var positions = List<Size>()
+  for at, row in all { positions.grow_to(row.last + 1, at) }
+  Rows { area, all, positions, label_width, height }
 }
 
 // The room for nodes, to the right of the labels.
 pub fn Rows.width(self) -> F64 { @area.width - @label_width - margin }
 
 // Which row has the nodes at `depth`, counting from the top.
-pub fn Rows.position(self, depth: Size) -> Size { @all.partition_point(row => row.last < depth) }
+pub fn Rows.position(self, depth: Size) -> Size { @positions[depth] }
 
 pub fn Rows.y(self, depth: Size) -> F64 { @area.y + (F64(@position(depth)) + 0.5) * @height }
 
